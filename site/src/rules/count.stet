@@ -1,0 +1,121 @@
+// A count of frames from the museum's edge. It needs 128 bits, which is more than any integer type
+// has, so it's kept as the bits themselves.
+
+pub const bit_count = 128
+
+// The lowest bit comes first.
+pub data Count { bits: [Bool; bit_count] = [false; bit_count] }
+
+// The number that some bits stand for.
+pub spec fn value(bits: [Bool]) -> Int {
+  claim result >= 0
+
+  lowest = bits.first() else return 0
+  (if lowest { 1 } else { 0 }) + 2 * value(bits[1..])
+}
+
+// Whether adding one to `before` gives `after`, by a carry that stops at bit `at`.
+pub spec fn carries_to(before: [Bool], after: [Bool], at: Int) -> Bool {
+  before.size == after.size
+    and 0 <= at < before.size
+    and (every i in 0..at { before[i] and not after[i] })
+    and not before[at]
+    and after[at]
+    and (every i in at + 1..before.size { before[i] == after[i] })
+}
+
+proof fn a_carry_adds_one(before: [Bool], after: [Bool], at: Int) {
+  require carries_to(before, after, at)
+  claim value(after) == value(before) + 1
+
+  if at > 0 {
+    a_carry_adds_one(before[1..], after[1..], at - 1)
+  } else {
+    prove before[1..] == after[1..]
+  }
+}
+
+proof fn values_are_unique(a: [Bool], b: [Bool]) {
+  require a.size == b.size and value(a) == value(b)
+  claim a == b
+
+  if a.size > 0 { values_are_unique(a[1..], b[1..]) }
+}
+
+// Where the carry stops when one is added, which is at the lowest zero.
+pub spec fn carry_end(bits: [Bool]) -> Int { bits.find(false) else bits.size }
+
+pub proof fn adding_one_carries(before: [Bool], after: [Bool]) {
+  require before.size == after.size and value(after) == value(before) + 1
+  claim carries_to(before, after, carry_end(before))
+
+  if before.size > 0 {
+    if before[0] {
+      adding_one_carries(before[1..], after[1..])
+    } else {
+      values_are_unique(before[1..], after[1..])
+    }
+  }
+}
+
+pub spec fn Count.is_first(self) -> Bool { @bits.all(bit => not bit) }
+pub spec fn Count.is_last(self) -> Bool { @bits.all(bit => bit) }
+
+pub fn Count.next(self) -> Count? {
+  claim if result is some(next) { value(next.bits) == value(@bits) + 1 }
+  claim (result is none) == @is_last()
+
+  at = try @bits.find(false)
+  next = @flipped_through(at)
+  proof a_carry_adds_one(@bits, next.bits, at)
+  next
+}
+
+pub fn Count.previous(self) -> Count? {
+  claim if result is some(previous) { value(previous.bits) == value(@bits) - 1 }
+  claim (result is none) == @is_first()
+
+  at = try @bits.find(true)
+  previous = @flipped_through(at)
+  proof a_carry_adds_one(previous.bits, @bits, at)
+  previous
+}
+
+fn Count.flipped_through(self, last: Int) -> Count {
+  require 0 <= last < bit_count
+
+  var bits = @bits
+  for i in 0..=last { bits[i] = not @bits[i] }
+  Count { bits }
+}
+
+// One bit of the count's Gray code, which changes by just one bit from each count to the next.
+pub fn Count.gray_bit(self, index: Int) -> Bool {
+  require 0 <= index < bit_count
+
+  @bits[index] != (index + 1 < bit_count and @bits[index + 1])
+}
+
+pub fn Count.from_gray(code: [Bool]) -> Count {
+  require code.size == bit_count
+  claim every index in 0..bit_count { result.gray_bit(index) == code[index] }
+
+  var count = Count {}, above = false
+  for index in reverse 0..bit_count {
+    invariant above == (index < bit_count and count.bits[index])
+    invariant every done in index..bit_count { count.gray_bit(done) == code[done] }
+
+    above = above != code[index]
+    count.bits[index] = above
+  }
+
+  count
+}
+
+pub proof fn gray_codes_are_unique(a: Count, b: Count) {
+  require every index in 0..bit_count { a.gray_bit(index) == b.gray_bit(index) }
+  claim a == b
+
+  // The top bits are the same, and each bit is settled by the one above it.
+  prove every down in 0..bit_count { a.bits[bit_count - 1 - down] == b.bits[bit_count - 1 - down] }
+}

@@ -1,0 +1,27 @@
+// A black-and-white picture on a sixteen-by-sixteen grid.
+
+pub const side = 16
+pub const square_count = side * side
+
+// Squares are numbered as a page is read, from the top left.
+pub type Square = Int where 0 <= it < square_count
+
+// A square is true if it's black.
+pub data Picture { squares: [Bool; square_count] = [false; square_count] }
+
+pub fn Picture.differences(self, other: Picture) -> List<Square> {
+  var found = List<Square>()
+  for square in 0..square_count {
+    if @squares[square] != other.squares[square] { found.push(square) }
+  }
+
+  found
+}
+
+pub spec fn differ_by_one_square(a: Picture, b: Picture) -> Bool {
+  any changed in 0..square_count {
+    every square in 0..square_count {
+      (a.squares[square] != b.squares[square]) == (square == changed)
+    }
+  }
+}
