@@ -1,6 +1,7 @@
 // The museum is one great wall, 2¹²⁸ frames wide and 2¹²⁸ high, which is divided into rooms. An
 // address counts frames from its bottom left corner.
-import ./count { Count, value }
+import ./count { Count, Digit, value }
+import ./level { Level, bits_across, bits_up }
 
 pub data Address { across: Count = Count {}, up: Count = Count {} }
 
@@ -35,4 +36,40 @@ pub fn Address.step(self, heading: Heading) -> Address? {
     :up => Address { ..self, up: try @up.next() }
     :down => Address { ..self, up: try @up.previous() }
   }
+}
+
+// Where a place is within the next larger one, counted from the bottom left.
+pub data Spot { column: Digit, row: Digit }
+
+// Every spot that a place of this level can have, from the top left, as a page is read.
+pub fn spots(at: Level) -> List<Spot> {
+  require at < level.museum
+
+  (columns, rows) = (level.columns(at), level.rows(at))
+  List.filled_by(columns * rows, i => Spot { column: i % columns, row: rows - 1 - i / columns })
+}
+
+// The spot of the frame, room, floor or district that this address is in.
+pub fn Address.spot(self, at: Level) -> Spot {
+  require at < level.museum
+
+  Spot {
+    column: @across.digit(bits_across(at), bits_across(at + 1)),
+    row: @up.digit(bits_up(at), bits_up(at + 1)),
+  }
+}
+
+// The address that has another spot at one level, and is otherwise the same.
+pub fn Address.with_spot(self, at: Level, spot: Spot) -> Address {
+  require at < level.museum
+
+  Address {
+    across: @across.with_digit(bits_across(at), bits_across(at + 1), spot.column),
+    up: @up.with_digit(bits_up(at), bits_up(at + 1), spot.row),
+  }
+}
+
+// Whether two addresses are in the same room, say, or the same galaxy.
+pub fn Address.shares(self, at: Level, other: Address) -> Bool {
+  @across.agrees_above(bits_across(at), other.across) and @up.agrees_above(bits_up(at), other.up)
 }

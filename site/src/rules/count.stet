@@ -3,6 +3,9 @@
 
 pub const bit_count = 128
 
+// Up to three bits, as a number.
+pub type Digit = Int where 0 <= it < 8
+
 // The lowest bit comes first.
 pub data Count { bits: [Bool; bit_count] = [false; bit_count] }
 
@@ -118,4 +121,31 @@ pub proof fn gray_codes_are_unique(a: Count, b: Count) {
 
   // The top bits are the same, and each bit is settled by the one above it.
   prove every down in 0..bit_count { a.bits[bit_count - 1 - down] == b.bits[bit_count - 1 - down] }
+}
+
+// Whether two counts are the same, apart from their lowest `loose` bits.
+pub fn Count.agrees_above(self, loose: Int, other: Count) -> Bool {
+  require 0 <= loose <= bit_count
+  claim result == every index in loose..bit_count { @bits[index] == other.bits[index] }
+
+  @bits[loose..] == other.bits[loose..]
+}
+
+// The number that the bits from `low` up to `high` stand for.
+pub fn Count.digit(self, low: Int, high: Int) -> Digit {
+  require 0 <= low <= high <= min(low + 3, bit_count)
+
+  (if low < high and @bits[low] { 1 } else { 0 })
+    + (if low + 1 < high and @bits[low + 1] { 2 } else { 0 })
+    + (if low + 2 < high and @bits[low + 2] { 4 } else { 0 })
+}
+
+pub fn Count.with_digit(self, low: Int, high: Int, digit: Digit) -> Count {
+  require 0 <= low <= high <= min(low + 3, bit_count)
+
+  var bits = @bits
+  if low < high { bits[low] = digit % 2 == 1 }
+  if low + 1 < high { bits[low + 1] = digit / 2 % 2 == 1 }
+  if low + 2 < high { bits[low + 2] = digit / 4 == 1 }
+  Count { bits }
 }

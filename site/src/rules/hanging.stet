@@ -5,6 +5,7 @@
 // change most often get the squares in the middle, so near relatives have the same surroundings.
 import ./address { Address, Heading, is_next_to }
 import ./count { Count, bit_count }
+import ./level { Level }
 import ./picture { Picture, Square, differ_by_one_square, side, square_count }
 
 // A square's rank is its place in order of distance from the middle. Even ranks show the bits of
@@ -141,4 +142,16 @@ proof fn one_rank_is_one_square(a: Address, b: Address, changed: Rank) {
     (picture_at(a).squares[square] != picture_at(b).squares[square])
       == (square == square_of_rank[changed])
   }
+}
+
+// Whether a square is the same in all the pictures of any one place of this level.
+pub fn is_settled(square: Square, at: Level) -> Bool {
+  rank = rank_of_square[square]
+  rank / 2 >= (if rank % 2 == 0 { level.bits_across(at) } else { level.bits_up(at) })
+}
+
+// So a place can have a sign that shows its settled squares, taken from any of its pictures.
+pub proof fn a_place_shares_its_settled_squares(a: Address, b: Address, at: Level, square: Square) {
+  require a.shares(at, b) and is_settled(square, at)
+  claim picture_at(a).squares[square] == picture_at(b).squares[square]
 }

@@ -1,6 +1,7 @@
 import ./address { Address, Heading }
 import ./count { Count, bit_count }
-import ./picture { Picture, square_count }
+import ./level { Level }
+import ./picture { Picture, Square, square_count }
 
 const all_black = Picture { squares: [true; square_count] }
 
@@ -37,4 +38,21 @@ test "so does the step across the very middle, where every bit of the count chan
 
   // Square 240 is the bottom left corner.
   expect picture_at(from).differences(picture_at(to)) == [240]
+}
+
+test "a place leaves as many squares unsettled as it takes to tell its pictures apart" {
+  for at in level.frame..=level.museum {
+    squares = List.filled_by(square_count, square => square)
+    expect squares.count(square => not is_settled(square, at)) == level.loose_squares(at)
+  }
+}
+
+test "changing a square leaves a place unless that square is unsettled there" (
+  picture: Picture,
+  square: Square,
+  at: Level,
+) {
+  var changed = picture
+  changed.squares[square] = not picture.squares[square]
+  expect address_of(picture).shares(at, address_of(changed)) == not is_settled(square, at)
 }
