@@ -9,6 +9,17 @@ pub type Square = Int where 0 <= it < square_count
 // A square is true if it's black.
 pub data Picture { squares: [Bool; square_count] = [false; square_count] }
 
+pub fn Picture.from(is_black: fn(Int, Int) -> Bool) -> Picture {
+  var picture = Picture {}
+  for square in 0..square_count {
+    picture.squares[square] = is_black(square % side, square / side)
+  }
+
+  picture
+}
+
+pub fn Picture.is_black(self, column: Int, row: Int) -> Bool { @squares[row * side + column] }
+
 pub fn Picture.differences(self, other: Picture) -> List<Square> {
   var found = List<Square>()
   for square in 0..square_count {

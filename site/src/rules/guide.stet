@@ -1,0 +1,74 @@
+// The guide's ranking of the pictures in one room.
+import ./address { Address, Spot }
+import ./hanging { picture_at }
+import ./level
+import ./order { Order, order_of }
+import ./picture { Picture }
+
+pub const frames_in_a_room = 32
+
+pub data Exhibit { address: Address, picture: Picture, order: Order }
+
+pub fn exhibit_at(address: Address) -> Exhibit {
+  claim result.address == address and result.picture == picture_at(address)
+  claim result.order == order_of(picture_at(address))
+
+  picture = picture_at(address)
+  Exhibit { address, picture, order: order_of(picture) }
+}
+
+// The pictures of the room that `here` is in, with the most orderly first. Those that tie stay in
+// reading order.
+pub fn ranking(here: Address) -> List<Exhibit> {
+  // It has every picture in this room, and none from any other.
+  claim result.size == frames_in_a_room
+  claim every exhibit in result { exhibit.address.shares(level.room, here) }
+  claim every address: Address {
+    if address.shares(level.room, here) { result.has(exhibit_at(address)) }
+  }
+
+  claim every later in 0..result.size {
+    every earlier in 0..later { result[earlier].order.score() >= result[later].order.score() }
+  }
+
+  var exhibits = List.filled_by(frames_in_a_room, i => exhibit_at(frame_in_room(here, i)))
+  prove every address: Address {
+    if address.shares(level.room, here) { exhibits.has(exhibit_at(address)) }
+  } by {
+    every_frame_has_a_number(here, address)
+    prove exhibits[number_of(address)] == exhibit_at(address)
+  }
+
+  exhibits.sort_by(exhibit => -exhibit.order.score())
+  exhibits
+}
+
+// The guide is never shown up by another picture in the room.
+pub proof fn nothing_in_the_room_beats_the_first(here: Address, other: Address) {
+  require other.shares(level.room, here)
+  claim ranking(here)[0].order.score() >= order_of(picture_at(other)).score()
+}
+
+// Frames are numbered as a page is read.
+fn frame_in_room(here: Address, number: Int) -> Address {
+  require 0 <= number < frames_in_a_room
+  claim result.shares(level.room, here)
+
+  here.with_spot(level.frame, Spot { column: number % 8, row: 3 - number / 8 })
+}
+
+spec fn number_of(address: Address) -> Int {
+  spot = address.spot(level.frame)
+  (3 - spot.row) * 8 + spot.column
+}
+
+proof fn every_frame_has_a_number(here: Address, address: Address) {
+  require address.shares(level.room, here)
+  claim 0 <= number_of(address) < frames_in_a_room
+  claim frame_in_room(here, number_of(address)) == address
+}
+
+// A picture's place in a ranking, counted from 1. Pictures that tie share a place.
+pub fn place_in(ranking: [Exhibit], order: Order) -> Int {
+  1 + ranking.count(other => other.order.score() > order.score())
+}
