@@ -63,6 +63,12 @@ pub fn Rect.is_on(self, stage: Stage) -> Bool {
 
 pub fn Rect.middle(self) -> (F64, F64) { (@x + @width / 2.0, @y + @height / 2.0) }
 
+// One cell of a grid that fills the rect. Rows are counted from the bottom, as spots are.
+pub fn Rect.part(self, column: Int, columns: Int, row: Int, rows: Int) -> Rect {
+  (width, height) = (@width / F64(columns), @height / F64(rows))
+  Rect { x: @x + F64(column) * width, y: @y + F64(rows - 1 - row) * height, width, height }
+}
+
 // A place that can be seen. Its address is always that of the same frame, so it can be a key.
 pub data Sight { address: Address, rect: Rect }
 
