@@ -25,7 +25,8 @@ pub fn Camera.framing(address: Address, at: Level, stage: Stage) -> Camera {
   Camera { middle: middle.moved(across.clamp(-slack, slack), 0.0), zoom }
 }
 
-pub fn Camera.level(self) -> Level { @zoom.round().to_int_clamped(level.frame, level.museum) }
+// The level whose parts can be seen, which is the next one up soon after a zoom leaves a level.
+pub fn Camera.level(self) -> Level { (@zoom + 0.75).to_int_clamped(level.frame, level.museum) }
 
 pub fn Camera.pixel_of(self, point: Point, stage: Stage) -> (F64, F64) {
   scale = stage.scale(@zoom)
