@@ -1,7 +1,16 @@
+import widgets/shortcuts
+import ./commands
 import ./views/halls { Halls }
 
 view Page() {
-  <main class="museum dark">
+  var listener = shortcuts.Listener()
+
+  <main
+    class="museum dark"
+    on.keydown={
+      if @listener.press(event, commands.commands) is some(request) { commands.run(request) }
+    }
+  >
     <section class="stage"><Halls/></section>
     <aside class="panel"><h1>"Museum of Every Picture"</h1></aside>
   </main>

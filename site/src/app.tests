@@ -1,5 +1,5 @@
-import test_tabs
-import ./helpers { open_museum, picture_on_wall }
+import test_tabs { wait }
+import ./helpers { open_museum, outlined_frames, picture_on_wall, prize_frames }
 import ./rules/postcards { Postcard }
 
 with test_tabs
@@ -10,4 +10,35 @@ test "the museum opens at the cat, whose neighbors on the wall differ from it by
   expect picture_on_wall(tab, "H4") == cat
   expect picture_on_wall(tab, "G4").differences(cat).size == 1
   expect picture_on_wall(tab, "H3").differences(cat).size == 1
+}
+
+test "the arrow keys go along the wall, and through the door to the next room" {
+  tab = open_museum()
+  expect outlined_frames(tab) == ["H4"]
+  tab.press("down")
+  tab.press("left")
+  wait(1s)
+  expect outlined_frames(tab) == ["G3"]
+  last_in_room = picture_on_wall(tab, "H3")
+  tab.press("right")
+  tab.press("right")
+  wait(2s)
+  expect outlined_frames(tab) == ["A3"]
+  tab.press("up")
+  tab.press("up")
+  tab.press("down")
+  tab.press("right")
+  wait(2s)
+  expect outlined_frames(tab) == ["B4"]
+  expect picture_on_wall(tab, "A3").differences(last_in_room).size == 1
+}
+
+// With the middle four squares white, the cat's nose is as symmetric as ever, and has less outline.
+test "the guide pins his rosette on the cat with the shortest nose, and G goes to it" {
+  tab = open_museum()
+  expect prize_frames(tab) == ["F2"]
+  expect picture_on_wall(tab, "F2").differences(Postcard.cat.picture()) == [119, 120, 135, 136]
+  tab.press("g")
+  wait(1s)
+  expect outlined_frames(tab) == ["F2"]
 }

@@ -1,4 +1,4 @@
-import test_tabs { BrowserTab, css, open_blank_tab, wait }
+import test_tabs { BrowserTab, TestColor, css, open_blank_tab, wait }
 import ./rules/picture { Picture }
 
 // In a window of this size, a square of a picture is four pixels when a room fills the stage.
@@ -26,4 +26,22 @@ pub fn is_black_on_wall(tab: BrowserTab, frame: Str, column: Int, row: Int) -> B
 
 pub fn picture_on_wall(tab: BrowserTab, frame: Str) -> Picture {
   Picture.from((column, row) => is_black_on_wall(tab, frame, column, row))
+}
+
+// The frames that have the visitor's coral outline.
+pub fn outlined_frames(tab: BrowserTab) -> List<Text> {
+  frames_where(tab, -39.5, 0.0, TestColor { r: 255, g: 106, b: 85, a: 255 })
+}
+
+// The frames that have the guide's rosette, whose middle is gold.
+pub fn prize_frames(tab: BrowserTab) -> List<Text> {
+  frames_where(tab, 44.0, 4.0, TestColor { r: 227, g: 182, b: 84, a: 255 })
+}
+
+fn frames_where(tab: BrowserTab, across: F64, down: F64, color: TestColor) -> List<Text> {
+  frames = List.filled_by(32, i => "{Char(u8(65 + i % 8))}{1 + i / 8}")
+  frames.filter(frame => {
+    (x, y) = frame_pixel(tab, frame)
+    tab.color_at(css("#halls"), x + across, y + down) == color
+  })
 }

@@ -56,6 +56,11 @@ pub fn within(pen: Pen, rect: Rect, units: F64, paint: fn()) {
   pen.restore()
 }
 
+// It's 0 while `value` is at `from` or short of it, and rises to 1 at `to`.
+pub fn ramp(value: F64, from: F64, to: F64) -> F64 {
+  ((value - from) / (to - from)).clamp(0.0, 1.0)
+}
+
 // A number that looks random, and is always the same for one address. It chooses the decor.
 pub fn seed_of(address: Address) -> Int {
   var seed = 1

@@ -1,9 +1,9 @@
 // One room, seen as in a doll's house. It's painted in the plan's units, from its top left.
 import browser
-import ../rules/address { Address, spots }
+import ../rules/address { spots }
 import ../rules/level
 import ../space/plan { room_width }
-import ./pen { Pen, block, disc, line, oval, polygon, seed_of }
+import ./pen { Pen, block, disc, line, oval, polygon }
 
 // The edges of the back wall, and of the open front.
 const wall_left = 18.0
@@ -56,11 +56,10 @@ fn squares_round_frames(reach: F64, drop: F64) -> Path2D {
 pub fn paint_room(
   pen: Pen,
   fittings: Fittings,
-  address: Address,
+  seed: Int,
   pictures: OffscreenCanvas?,
   is_near: Bool,
 ) {
-  seed = seed_of(address)
   paint_shell(pen, seed)
   if is_near {
     paint_woodwork(pen)

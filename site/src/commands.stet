@@ -1,0 +1,21 @@
+// The keyboard's shortcuts.
+import widgets/shortcuts { Command }
+import ./rules/address { Heading }
+import ./visit
+
+pub type Request = walk(Heading) | see_favorite
+
+pub live commands: List<Command<Request>> = [
+  Command { id: Request.walk(:left), label: "Go left", keys: "left" },
+  Command { id: Request.walk(:right), label: "Go right", keys: "right" },
+  Command { id: Request.walk(:up), label: "Go up", keys: "up" },
+  Command { id: Request.walk(:down), label: "Go down", keys: "down" },
+  Command { id: Request.see_favorite, label: "See the guide's pick", keys: "g" },
+]
+
+pub fn run(request: Request) {
+  match request {
+    :walk(heading) => visit.walk(heading)
+    :see_favorite => visit.see_favorite()
+  }
+}

@@ -1,0 +1,50 @@
+// What's pointed out on the visitor's wall. It's painted in the plan's units, from the room's top
+// left.
+import browser
+import math { tau }
+import ../rules/address { Address, Heading }
+import ../rules/hanging { picture_at }
+import ../rules/level
+import ../rules/picture { side }
+import ../space/plan
+import ./pen { Pen, coral, disc, gold, polygon }
+
+// Outlines the visitor's frame, and rings the square that's different in each of its neighbors.
+pub fn mark_visitors_frame(pen: Pen, here: Address) {
+  (x, y) = plan.frame_middle(here.spot(level.frame))
+  pen.stroke_style = coral
+  pen.line_width = 1.25
+  pen.stroke_rect(x - 9.875, y - 9.875, 19.75, 19.75)
+  for heading in Heading.all {
+    if here.step(heading) is some(next) and next.shares(level.room, here) {
+      ring_difference(pen, here, next)
+    }
+  }
+}
+
+fn ring_difference(pen: Pen, here: Address, next: Address) {
+  (x, y) = plan.frame_middle(next.spot(level.frame))
+
+  // The ring runs between squares, so that it hides none of them.
+  pen.line_width = 0.4
+  for square in picture_at(next).differences(picture_at(here)) {
+    pen.begin_path()
+    pen.round_rect(x + F64(square % side) - 9.0, y + F64(square / side) - 9.0, 3.0, 3.0, 0.3)
+    pen.stroke()
+  }
+}
+
+// A prize ribbon, such as a show would give.
+pub fn paint_rosette(pen: Pen, x: F64, y: F64) {
+  for lean in [-1.0, 1.0] {
+    tail = [(x, y), (x + 0.6 * lean, y + 5.6), (x + 1.4 * lean, y + 4.4), (x + 2.6 * lean, y + 4.9)]
+    polygon(pen, "#3f6fd8", tail)
+  }
+
+  for petal in 0..10 {
+    angle = tau * F64(petal) / 10.0
+    disc(pen, "#5b8cf0", x + 1.7 * angle.cos(), y + 1.7 * angle.sin(), 0.8)
+  }
+
+  disc(pen, gold, x, y, 1.3)
+}
