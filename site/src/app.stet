@@ -1,4 +1,5 @@
 import widgets/shortcuts
+import widgets/toasts
 import ./commands
 import ./views/halls { Halls }
 
@@ -13,5 +14,6 @@ view Page() {
   >
     <section class="stage"><Halls/></section>
     <aside class="panel"><h1>"Museum of Every Picture"</h1></aside>
+    <toasts.ToastList/>
   </main>
 }

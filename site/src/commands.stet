@@ -1,21 +1,27 @@
 // The keyboard's shortcuts.
 import widgets/shortcuts { Command }
 import ./rules/address { Heading }
+import ./rules/level
 import ./visit
 
-pub type Request = walk(Heading) | see_favorite
+pub type Request = walk(Heading) | zoom(by: Int) | see_room | see_favorite
 
 pub live commands: List<Command<Request>> = [
   Command { id: Request.walk(:left), label: "Go left", keys: "left" },
   Command { id: Request.walk(:right), label: "Go right", keys: "right" },
   Command { id: Request.walk(:up), label: "Go up", keys: "up" },
   Command { id: Request.walk(:down), label: "Go down", keys: "down" },
+  Command { id: Request.zoom(-1), label: "Zoom in", keys: "plus" },
+  Command { id: Request.zoom(1), label: "Zoom out", keys: "-" },
+  Command { id: Request.see_room, label: "Go back to your room", keys: "0" },
   Command { id: Request.see_favorite, label: "See the guide's pick", keys: "g" },
 ]
 
 pub fn run(request: Request) {
   match request {
     :walk(heading) => visit.walk(heading)
+    :zoom(by) => visit.zoom_to(visit.aimed_level + by)
+    :see_room => visit.zoom_to(level.room)
     :see_favorite => visit.see_favorite()
   }
 }

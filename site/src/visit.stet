@@ -1,4 +1,5 @@
 // Where the visitor is, what she can see, and how she gets about.
+import widgets/toasts
 import ./rules/address { Address, Heading }
 import ./rules/guide
 import ./rules/hanging { address_of }
@@ -7,6 +8,7 @@ import ./rules/postcards { Postcard }
 import ./space/camera { Camera }
 import ./space/cast { Cast }
 import ./space/flight { Flight }
+import ./space/point { next_place }
 import ./space/stage { Stage }
 
 // The frame that she's looking at. It changes at once, and the camera and her figure catch up.
@@ -35,9 +37,16 @@ fn stand_at(address: Address) {
   @cast.move_to(address, @favorite.address)
 }
 
+// She goes by frames in a room, and by larger steps when more of the museum is showing.
 pub fn walk(heading: Heading) {
-  next = @here.step(heading) else return
+  next = next_place(@here, level.part_shown(@aimed_level), heading)
+    else return toasts.show("That's the museum's outer wall. There are no more pictures.")
   go_to(next, @aimed_level)
+}
+
+pub fn zoom_to(at: Int) {
+  target = Level.of(at) else return
+  go_to(@here, target, haste: if (target - @aimed_level).abs() > 2 { 4.0 } else { 1.3 })
 }
 
 pub fn see_favorite() { go_to(@favorite.address, min(@aimed_level, level.room)) }

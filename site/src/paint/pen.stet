@@ -71,3 +71,9 @@ pub fn seed_of(address: Address) -> Int {
 
   seed * 16_807 % 2_147_483_647 * 69_621 % 2_147_483_647
 }
+
+// It's 0 or 1, with no pattern that the eye can see.
+pub fn coin_toss(seed: Int) -> Int {
+  mixed = u32.wrap(seed) *% 0x9e37_79b1
+  Int(((mixed ^ (mixed >> 15)) *% 0x85eb_ca6b) >> 31)
+}

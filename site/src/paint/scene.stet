@@ -1,24 +1,35 @@
 // Paints all that's on the stage.
 import browser
 import ../rules/address { Address, spots }
-import ../rules/level
+import ../rules/level { Level }
+import ../rules/notation { place_name }
 import ../space/camera { Camera, Rect, Sight }
 import ../space/cast { Cast }
 import ../space/plan
+import ../space/point { middle_of }
 import ../space/stage { Stage }
+import ./district { Mounts, district_side, paint_district, paint_facade }
 import ./marks { mark_visitors_frame, paint_rosette }
 import ./pen { Pen, block, night, ramp, seed_of, within }
 import ./people { paint_guide, paint_passers_by, paint_visitor }
 import ./room { Fittings, paint_room }
 import ./sheets { Sheets }
+import ./tags { paint_pin, paint_target }
 
-// Everything that the picture depends on, so it needs painting only when this changes.
-pub data Scene { camera: Camera, cast: Cast, stage: Stage, pixel_ratio: F64 }
+// Everything that the picture depends on, so it needs painting only when this changes. `target` is
+// what the pointer is over.
+pub data Scene { camera: Camera, cast: Cast, target: Address?, stage: Stage, pixel_ratio: F64 }
 
-pub type Painter { pen: Pen, fittings: Fittings, sheets: Sheets, painted: Scene? = none }
+pub type Painter {
+  pen: Pen,
+  fittings: Fittings,
+  mounts: Mounts,
+  sheets: Sheets,
+  painted: Scene? = none,
+}
 
 pub fn Painter.new(pen: Pen) -> Painter {
-  Painter { pen, fittings: Fittings(pen), sheets: Sheets() }
+  Painter { pen, fittings: Fittings(pen), mounts: Mounts(), sheets: Sheets() }
 }
 
 pub fn Painter.show(edit self, scene: Scene) {
@@ -27,11 +38,15 @@ pub fn Painter.show(edit self, scene: Scene) {
   @sheets.begin_frame()
   fit_canvas(@pen, scene)
   block(@pen, night, 0.0, 0.0, scene.stage.width, scene.stage.height)
-  for wing in scene.camera.sights(level.wing, scene.stage) { @paint_wing(wing, scene) }
-  own_room = scene.camera.rect_of(scene.cast.here, level.room, scene.stage)
-  if own_room.is_on(scene.stage) {
-    within(@pen, own_room, plan.room_width, () => paint_cast(@pen, scene.cast))
-  }
+
+  // Just past each level, its places shut, and the next level's signs fade in over them.
+  zoom = scene.camera.zoom
+  inner = max((zoom + 0.6).to_int_clamped(level.frame, level.museum), level.wing)
+  @paint_level(inner, scene)
+  @pen.global_alpha = ramp(zoom - F64(inner), 0.1, 0.4)
+  if @pen.global_alpha > 0.0 { @paint_level(inner + 1, scene) }
+  @pen.global_alpha = 1
+  paint_tags(@pen, scene)
 }
 
 fn fit_canvas(pen: Pen, scene: Scene) {
@@ -42,10 +57,46 @@ fn fit_canvas(pen: Pen, scene: Scene) {
   pen.set_transform(scene.pixel_ratio, 0, 0, scene.pixel_ratio, 0, 0)
 }
 
+fn Painter.paint_level(edit self, at: Level, scene: Scene) {
+  for sight in scene.camera.sights(at, scene.stage) {
+    if at == level.wing { @paint_wing(sight, scene) } else { @paint_signs(sight, at, scene) }
+    if at < level.museum { set_apart(@pen, sight.rect, scene) }
+  }
+
+  if at == level.wing { paint_cast(@pen, scene) }
+}
+
+fn Painter.paint_signs(edit self, district: Sight, at: Level, scene: Scene) {
+  signs = @sheets.get(district.address, at)
+  smooth_if_small(@pen, district.rect.width / district_side, scene)
+  within(@pen, district.rect, district_side, () => {
+    paint_district(@pen, @mounts, at, signs)
+    if at == level.museum { paint_facade(@pen) }
+  })
+}
+
+// Squares have hard edges, until they're so small that some would be lost.
+fn smooth_if_small(pen: Pen, pixels_to_a_square: F64, scene: Scene) {
+  pen.image_smoothing_enabled = pixels_to_a_square * scene.pixel_ratio < 1.5
+}
+
+// Gives a wing or a district a border, and shades it if it's off to the side.
+fn set_apart(pen: Pen, rect: Rect, scene: Scene) {
+  (x, y) = rect.middle()
+  off_middle = max((x - scene.stage.width / 2.0).abs(), (y - scene.stage.height / 2.0).abs())
+  shade = 0.6 * ramp(off_middle / rect.width, 0.55, 1.0)
+  if shade > 0.0 {
+    block(pen, "rgb(19 17 26 / {shade})", rect.x, rect.y, rect.width, rect.height)
+  }
+
+  pen.stroke_style = night
+  pen.line_width = min(rect.width / 150.0, 8.0)
+  pen.stroke_rect(rect.x, rect.y, rect.width, rect.height)
+}
+
 fn Painter.paint_wing(edit self, wing: Sight, scene: Scene) {
-  scale = wing.rect.width / plan.wing_side
   block(@pen, "#2a2431", wing.rect.x, wing.rect.y, wing.rect.width, wing.rect.height)
-  @pen.image_smoothing_enabled = scale * scene.pixel_ratio < 1.5
+  smooth_if_small(@pen, wing.rect.width / plan.wing_side, scene)
   for floor in spots(level.floor) {
     for room in spots(level.room) {
       rect = wing.rect.part(room.column, 4, floor.row, 8)
@@ -60,10 +111,10 @@ fn Painter.paint_room_at(edit self, address: Address, rect: Rect, scene: Scene) 
   pictures = @sheets.get(address, level.room)
   is_near = rect.width > 180.0
   seed = seed_of(address)
+  shade = dimming(address, scene)
   within(@pen, rect, plan.room_width, () => {
     paint_room(@pen, @fittings, seed, pictures, is_near)
     if is_near and not address.shares(level.room, scene.cast.here) { paint_passers_by(@pen, seed) }
-    shade = dimming(address, scene)
     if shade > 0.0 {
       block(@pen, "rgb(19 17 26 / {shade})", 0.0, 0.0, plan.room_width, plan.room_height)
     }
@@ -77,10 +128,25 @@ fn dimming(room: Address, scene: Scene) -> F64 {
   0.55 * ramp(scene.camera.zoom, F64(lit_from), F64(lit_from - 1))
 }
 
-fn paint_cast(pen: Pen, cast: Cast) {
+fn paint_cast(pen: Pen, scene: Scene) {
+  cast = scene.cast
+  room = scene.camera.rect_of(cast.here, level.room, scene.stage)
+  if not room.is_on(scene.stage) { return }
   (x, y) = plan.frame_middle(cast.favorite.spot(level.frame))
-  mark_visitors_frame(pen, cast.here)
-  paint_rosette(pen, x + 11.0, y + 1.0)
-  paint_guide(pen, cast.guide, (x + 11.5, y + 5.0))
-  paint_visitor(pen, cast.visitor)
+  within(pen, room, plan.room_width, () => {
+    mark_visitors_frame(pen, cast.here)
+    paint_rosette(pen, x + 11.0, y + 1.0)
+    paint_guide(pen, cast.guide, (x + 11.5, y + 5.0))
+    paint_visitor(pen, cast.visitor)
+  })
+}
+
+fn paint_tags(pen: Pen, scene: Scene) {
+  part = level.part_shown(scene.camera.level())
+  if scene.target is some(target) {
+    paint_target(pen, scene.camera.rect_of(target, part, scene.stage), place_name(target, part))
+  }
+
+  (x, y) = scene.camera.pixel_of(middle_of(scene.cast.here, level.frame), scene.stage)
+  if scene.camera.zoom > 1.8 and scene.stage.has(x, y) { paint_pin(pen, x, y) }
 }

@@ -6,13 +6,16 @@ import ../rules/hanging { is_settled, picture_at }
 import ../rules/level { Level }
 import ../rules/picture { side, square_count }
 import ../space/plan
+import ./pen { coin_toss }
 
 // Each sign is in the middle of a plot that's this many squares across.
 pub const plot_side = 24
 
 const black: [u8; 4] = [22, 19, 28, 255]
 const white: [u8; 4] = [250, 246, 236, 255]
-const unsettled: [u8; 4] = [134, 128, 146, 255]
+
+// An unsettled square could be either, so it's shown as faint static.
+const grays: [[u8; 4]; 2] = [[108, 102, 122, 255], [146, 140, 158, 255]]
 
 // Making more than this in one frame would make the motion stutter.
 const most_new_sheets_in_a_frame = 6
@@ -75,8 +78,15 @@ fn bitmap_of(address: Address, part: Level, cell_width: Int, cell_height: Int) -
     left = spot.column * cell_width + (cell_width - side) / 2
     top = height - (spot.row + 1) * cell_height + (cell_height - side) / 2
     for square, is_black in picture_at(address.with_spot(part, spot)).squares {
-      color = if not settled[square] { unsettled } else if is_black { black } else { white }
       start = 4 * ((top + square / side) * width + left + square % side)
+      color = if not settled[square] {
+        grays[coin_toss(start + part)]
+      } else if is_black {
+        black
+      } else {
+        white
+      }
+
       for channel in 0..4 { bytes[start + channel] = color[channel] }
     }
   }

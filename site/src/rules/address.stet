@@ -73,3 +73,10 @@ pub fn Address.with_spot(self, at: Level, spot: Spot) -> Address {
 pub fn Address.shares(self, at: Level, other: Address) -> Bool {
   @across.agrees_above(bits_across(at), other.across) and @up.agrees_above(bits_up(at), other.up)
 }
+
+// The address that's as far into `other`'s place of this level as this one is into its own.
+pub fn Address.moved_into(self, at: Level, other: Address) -> Address {
+  var moved = other
+  for inner in level.frame..at { moved = moved.with_spot(inner, @spot(inner)) }
+  moved
+}

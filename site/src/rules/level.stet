@@ -25,6 +25,11 @@ const names: [Str; museum + 1] = [
 
 pub fn name(level: Level) -> Text { names[level] }
 
+// What a visitor picks among when she's shown a place of this level.
+pub fn part_shown(level: Level) -> Level {
+  if level <= room { frame } else if level <= wing { room } else { level - 1 }
+}
+
 // How many of the low bits of the count across vary within a place of this level.
 pub fn bits_across(level: Level) -> Int {
   claim 0 <= result <= bit_count

@@ -38,3 +38,14 @@ test "moves stop at the outer walls" {
   expect Point {}.moved(-1.0, -1.0e300) == Point {}
   expect Point {}.moved(1.0e300, 1.0e300).address() == Address { across: last, up: last }
 }
+
+test "the next room is eight frames along, and there's none beyond the outer wall" {
+  var eighth = Address {}
+  for _ in 0..8 {
+    eighth = eighth.step(:right) else panic("the museum is larger than that")
+  }
+
+  expect next_place(Address {}, level.room, :right) == some(eighth)
+  expect next_place(eighth, level.room, :left) == some(Address {})
+  expect next_place(eighth, each(1, 3, 43), :down) is none
+}

@@ -16,6 +16,8 @@ pub fn Stage.new(width: F64, height: F64) -> Stage {
 
 pub fn Stage.short_side(self) -> F64 { min(@width, @height) }
 
+pub fn Stage.has(self, x: F64, y: F64) -> Bool { 0.0 <= x <= @width and 0.0 <= y <= @height }
+
 // The number of pixels to a unit of the plan.
 pub fn Stage.scale(self, zoom: F64) -> F64 {
   below = zoom.to_int_clamped(level.frame, level.museum - 1)

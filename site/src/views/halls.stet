@@ -16,6 +16,7 @@ fn animate(canvas: HTMLCanvasElement) {
     painter.show(Scene {
       camera: visit.camera,
       cast: visit.cast,
+      target: none,
       stage: visit.stage,
       pixel_ratio: window.device_pixel_ratio,
     })
