@@ -19,4 +19,3 @@
 }
 
 .stage { position: relative; background: var(--night); }
-#halls { position: absolute; inset: 0; width: 100%; height: 100%; }

@@ -2,6 +2,7 @@ import widgets/shortcuts
 import widgets/toasts
 import ./commands
 import ./views/halls { Halls }
+import ./views/signposts { Caption, ZoomBar }
 
 view Page() {
   var listener = shortcuts.Listener()
@@ -12,7 +13,7 @@ view Page() {
       if @listener.press(event, commands.commands) is some(request) { commands.run(request) }
     }
   >
-    <section class="stage"><Halls/></section>
+    <section class="stage"><Halls/><Caption/><ZoomBar/></section>
     <aside class="panel"><h1>"Museum of Every Picture"</h1></aside>
     <toasts.ToastList/>
   </main>

@@ -1,7 +1,6 @@
 // The keyboard's shortcuts.
 import widgets/shortcuts { Command }
 import ./rules/address { Heading }
-import ./rules/level
 import ./visit
 
 pub type Request = walk(Heading) | zoom(by: Int) | see_room | see_favorite
@@ -21,7 +20,7 @@ pub fn run(request: Request) {
   match request {
     :walk(heading) => visit.walk(heading)
     :zoom(by) => visit.zoom_to(visit.aimed_level + by)
-    :see_room => visit.zoom_to(level.room)
+    :see_room => visit.return_to_room()
     :see_favorite => visit.see_favorite()
   }
 }

@@ -1,4 +1,4 @@
-import test_tabs { BrowserTab, TestColor, css, open_blank_tab, wait }
+import test_tabs { BoundingBox, BrowserTab, TestColor, css, open_blank_tab, wait }
 import ./rules/picture { Picture }
 
 // In a window of this size, a square of a picture is four pixels when a room fills the stage.
@@ -13,19 +13,18 @@ pub fn open_museum(address: Str = "/") -> BrowserTab {
 
 // Where the middle of a frame is on the canvas, when its room fills the stage. The frame is named
 // as the page names it, such as "C2".
-pub fn frame_pixel(tab: BrowserTab, frame: Str) -> (F64, F64) {
-  canvas = tab.bounding_box(css("#halls"))
+pub fn frame_pixel(canvas: BoundingBox, frame: Str) -> (F64, F64) {
   (column, row) = (F64(frame[0] - 'A'), F64(frame[1] - '1'))
   (canvas.width / 2.0 + 104.0 * (column - 3.5), canvas.height / 2.0 + 84.0 - 88.0 * row)
 }
 
-pub fn is_black_on_wall(tab: BrowserTab, frame: Str, column: Int, row: Int) -> Bool {
-  (x, y) = frame_pixel(tab, frame)
-  tab.color_at(css("#halls"), x + 4.0 * F64(column) - 30.0, y + 4.0 * F64(row) - 30.0).r < 128
-}
+pub fn canvas_of(tab: BrowserTab) -> BoundingBox { tab.bounding_box(css("#halls")) }
 
 pub fn picture_on_wall(tab: BrowserTab, frame: Str) -> Picture {
-  Picture.from((column, row) => is_black_on_wall(tab, frame, column, row))
+  (x, y) = frame_pixel(canvas_of(tab), frame)
+  Picture.from((column, row) => {
+    tab.color_at(css("#halls"), x + 4.0 * F64(column) - 30.0, y + 4.0 * F64(row) - 30.0).r < 128
+  })
 }
 
 // The frames that have the visitor's coral outline.
@@ -39,9 +38,12 @@ pub fn prize_frames(tab: BrowserTab) -> List<Text> {
 }
 
 fn frames_where(tab: BrowserTab, across: F64, down: F64, color: TestColor) -> List<Text> {
+  canvas = canvas_of(tab)
   frames = List.filled_by(32, i => "{Char(u8(65 + i % 8))}{1 + i / 8}")
   frames.filter(frame => {
-    (x, y) = frame_pixel(tab, frame)
+    (x, y) = frame_pixel(canvas, frame)
     tab.color_at(css("#halls"), x + across, y + down) == color
   })
 }
+
+pub fn caption(tab: BrowserTab) -> List<Text> { tab.texts(css(".caption > *")) }

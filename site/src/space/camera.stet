@@ -62,6 +62,8 @@ pub fn Rect.is_on(self, stage: Stage) -> Bool {
   @x < stage.width and @y < stage.height and @x + @width > 0.0 and @y + @height > 0.0
 }
 
+pub fn Rect.has(self, x: F64, y: F64) -> Bool { @x <= x <= @x + @width and @y <= y <= @y + @height }
+
 pub fn Rect.middle(self) -> (F64, F64) { (@x + @width / 2.0, @y + @height / 2.0) }
 
 // One cell of a grid that fills the rect. Rows are counted from the bottom, as spots are.

@@ -1,10 +1,47 @@
 // The canvas that shows the museum.
 import browser
+import extra/gestures
 import ../paint/scene { Painter, Scene }
+import ../rules/level
 import ../visit
 
+var pointers = gestures.Pointers.new()
+
+// Where the mouse is, while it's over the canvas and isn't dragging.
+var mouse: (F64, F64)? = none
+
+live target = if @mouse is some((x, y)) and not visit.is_moving {
+  visit.target_at(x, y)
+} else {
+  none
+}
+
 pub view Halls() {
-  <canvas id="halls" role="img" aria-label="The museum" on.mount={await animate(element)}></canvas>
+  <canvas
+    id="halls"
+    role="img"
+    aria-label="The halls of the museum"
+    class.dragging={@pointers.count() > 0}
+    on.mount={await animate(element)}
+    on.pointerdown={if event.button == 0 { @pointers.press(event) }}
+    on.pointermove={move_pointer(event)}
+    on.pointerup={if @pointers.lift(event) { visit.click(event.x, event.y) }}
+    on.pointercancel={@pointers.cancel(event)}
+    on.pointerleave={@mouse = none}
+    on.wheel.prevent={turn_wheel(event)}
+  ></canvas>
+}
+
+fn move_pointer(event: PointerEvent) {
+  if @pointers.move(event) is some(motion) { visit.follow(motion) }
+  @mouse = if event.touch or @pointers.count() > 0 { none } else { (event.x, event.y) }
+}
+
+// There are forty levels of districts, so the wheel goes faster among them.
+fn turn_wheel(event: PointerEvent) {
+  var motion = gestures.wheel(event, always_zooms: true)
+  if visit.camera.level() > level.wing + 1 { motion.scale = motion.scale.powi(3) }
+  visit.follow(motion)
 }
 
 fn animate(canvas: HTMLCanvasElement) {
@@ -16,7 +53,7 @@ fn animate(canvas: HTMLCanvasElement) {
     painter.show(Scene {
       camera: visit.camera,
       cast: visit.cast,
-      target: none,
+      target: @target,
       stage: visit.stage,
       pixel_ratio: window.device_pixel_ratio,
     })

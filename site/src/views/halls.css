@@ -1,0 +1,10 @@
+canvas {
+  position: absolute;
+  inset: 0;
+  width: 100%;
+  height: 100%;
+  cursor: pointer;
+  touch-action: none;
+}
+
+canvas.dragging { cursor: grabbing; }

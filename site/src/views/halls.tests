@@ -1,0 +1,95 @@
+import test_tabs { BrowserTab, css, wait }
+import ../helpers { canvas_of, caption, frame_pixel, open_museum, outlined_frames, picture_on_wall }
+import ../rules/postcards { Postcard }
+
+with test_tabs
+
+fn click_at(tab: BrowserTab, pixel: (F64, F64)) {
+  tab.point_at(css("#halls"), pixel.0, pixel.1)
+  tab.pointer_down()
+  tab.pointer_up()
+  wait(2s)
+}
+
+fn drag(tab: BrowserTab, from_x: F64, to_x: F64) {
+  tab.point_at(css("#halls"), from_x, 300.0)
+  tab.pointer_down()
+  tab.point_at(css("#halls"), to_x, 300.0)
+  tab.pointer_up()
+  wait(1s)
+}
+
+test "a click goes to a frame, and a second click goes up close" {
+  tab = open_museum()
+  click_at(tab, frame_pixel(canvas_of(tab), "B2"))
+  expect outlined_frames(tab) == ["B2"]
+  click_at(tab, frame_pixel(canvas_of(tab), "B2"))
+  expect caption(tab)[0] == "Frame B2"
+}
+
+test "a click on a sign goes into that district, and one outside the museum does nothing" {
+  tab = open_museum()
+  tab.set_reduced_motion(true)
+  tab.type("Zoom", "44")
+  canvas = canvas_of(tab)
+  click_at(tab, (20.0, canvas.height / 2.0))
+  expect caption(tab)[0] == "The whole museum"
+
+  // The museum's side is two thirds of the canvas's height, so each annex is a twelfth.
+  plot = canvas.height / 12.0
+  click_at(tab, (canvas.width / 2.0 - 2.5 * plot, canvas.height / 2.0 + 1.5 * plot))
+  expect caption(tab)[0] == "Annex B3"
+}
+
+test "dragging strolls to the next room, and the visitor comes along" {
+  tab = open_museum()
+  drag(tab, 800.0, 100.0)
+  expect caption(tab)[0] == "Room D"
+  tab.click("My room")
+  wait(2s)
+  expect caption(tab)[0] == "Room D"
+}
+
+test "dragging the map leaves the visitor in her room" {
+  tab = open_museum()
+  tab.set_reduced_motion(true)
+  tab.type("Zoom", "3")
+  drag(tab, 800.0, 100.0)
+  expect caption(tab)[0] == "Wing F5"
+  tab.click("My room")
+  tab.type("Zoom", "3")
+  expect caption(tab)[0] == "Wing E5"
+}
+
+test "wheeling in from the whole museum, with the pointer near the pin, finds the same frame" {
+  set_time_limit(120s)
+  tab = open_museum()
+  tab.resize(800, 300)
+  tab.set_reduced_motion(true)
+  tab.type("Zoom", "44")
+
+  // The cat is in annex F6. This brings it near the middle, where a test turns the wheel.
+  tab.point_at(css("#halls"), 200.0, 120.0)
+  tab.pointer_down()
+  tab.point_at(css("#halls"), 170.0, 150.0)
+  tab.pointer_up()
+  while tab.value("Zoom") != "0" { tab.scroll_by(css("#halls"), 0.0, -1000.0) }
+  tab.resize(1280, 800)
+  tab.click("My room")
+  wait(1s)
+  expect outlined_frames(tab) == ["H4"]
+  expect picture_on_wall(tab, "H4") == Postcard.cat.picture()
+}
+
+test "a pinch zooms, and one that's interrupted leaves no finger down" {
+  tab = open_museum()
+  tab.finger_down(css("#halls"), 100.0, 300.0, finger: 1)
+  tab.finger_down(css("#halls"), 800.0, 300.0, finger: 2)
+  tab.finger_move(css("#halls"), 300.0, 300.0, finger: 2)
+  expect caption(tab)[0].starts_with("Floor")
+  tab.cancel_touch()
+  tab.click("My room")
+  wait(2s)
+  click_at(tab, frame_pixel(canvas_of(tab), "C1"))
+  expect outlined_frames(tab) == ["C1"]
+}

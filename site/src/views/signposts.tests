@@ -1,0 +1,31 @@
+import test_tabs { css, wait }
+import ../helpers { caption, open_museum }
+
+with test_tabs
+
+test "each zoom out names the next level, and says how large it is" {
+  tab = open_museum()
+  expect caption(tab)
+    == ["Room C", "32 pictures, 16 meters across", "They're alike in all but 5 squares."]
+  tab.click("Zoom out")
+  wait(2s)
+  expect caption(tab)[..2] == ["Floor 6", "128 pictures, 64 meters across"]
+  tab.click("Zoom out")
+  tab.click("Zoom out")
+  wait(3s)
+  expect caption(tab)[1] == "65,536 pictures, 512 meters across"
+  expect caption(tab)[2].starts_with("They're alike in all but 16 squares. Each wing's sign")
+}
+
+test "the zoom goes from one frame to the whole museum, and no further" {
+  tab = open_museum()
+  tab.type("Zoom", "44")
+  wait(4s)
+  expect caption(tab)[..2]
+    == ["The whole museum", "116 quattuorvigintillion pictures, 72 sextillion light-years across"]
+  expect tab.is_disabled("Zoom out")
+  tab.type("Zoom", "0")
+  wait(4s)
+  expect caption(tab)[..2] == ["Frame H4", "1 picture, 1 meter across"]
+  expect tab.is_disabled("Zoom in")
+}
