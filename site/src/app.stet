@@ -1,7 +1,9 @@
 import widgets/shortcuts
 import widgets/toasts
 import ./commands
+import ./views/guide_bar { GuideBar }
 import ./views/halls { Halls }
+import ./views/label { Label }
 import ./views/signposts { Caption, ZoomBar }
 
 view Page() {
@@ -13,8 +15,14 @@ view Page() {
       if @listener.press(event, commands.commands) is some(request) { commands.run(request) }
     }
   >
-    <section class="stage"><Halls/><Caption/><ZoomBar/></section>
-    <aside class="panel"><h1>"Museum of Every Picture"</h1></aside>
+    <section class="halls">
+      <div class="stage"><Halls/><Caption/><ZoomBar/></div>
+      <GuideBar/>
+    </section>
+    <aside class="panel">
+      <h1>"Museum of Every Picture"</h1>
+      <div class="page"><Label/></div>
+    </aside>
     <toasts.ToastList/>
   </main>
 }

@@ -114,7 +114,10 @@ fn grip_of(motion: Motion) -> (Point, F64, F64) {
   (grip, grip_x, grip_y)
 }
 
-pub fn see_favorite() { go_to(@favorite.address, min(@aimed_level, level.room)) }
+// Goes to a frame, and comes near enough to see it.
+pub fn look_at(address: Address) { hurry_to(address, min(@aimed_level, level.room)) }
+
+pub fn see_favorite() { look_at(@favorite.address) }
 
 // The stage may have changed size since the flight began, so this frames its end afresh.
 fn land() {

@@ -1,0 +1,25 @@
+// What the guide has to say about the visitor's room.
+import icons { Icon }
+import ../rules/guide { Exhibit }
+import ../rules/level
+import ../rules/notation { place_name }
+import ../visit
+
+pub view GuideBar() {
+  <div class="guide-bar">
+    <Icon name={icons.award}/>
+    <p role="status"><strong>"The guide: "</strong>{remark(visit.ranking, visit.here == visit.favorite.address)}</p>
+    <button on.click={visit.see_favorite()}>"Show me"</button>
+  </div>
+}
+
+fn remark(ranking: [Exhibit], is_in_front: Bool) -> Text {
+  Exhibit { address, order, .. } = ranking[0]
+  frame = place_name(address, level.frame)
+  subject = if is_in_front { "The one in front of you, {frame}," } else { frame }
+  symmetry = "{order.symmetry_percent().to_fixed(1)}% symmetric"
+  smoothness = "{order.smoothness_percent().to_fixed(1)}% smooth"
+  ties = ranking.count(other => other.order.score() == order.score()) - 1
+  aside = if ties > 0 { " It ties with {ties.with_noun("other", "others")}." } else { "" }
+  "“{subject} is the most orderly in your room: {symmetry} and {smoothness}.{aside}”"
+}

@@ -1,0 +1,35 @@
+.compass {
+  display: grid;
+  grid-template: ". up ." "left own right" ". down ." / auto auto auto;
+  place-content: center;
+  place-items: center;
+  gap: 0.6rem;
+}
+
+.framed {
+  grid-area: own;
+  box-sizing: content-box;
+  width: 144px;
+  border: 8px ridge #c9a14f;
+}
+
+.neighbor, .outer-wall { box-sizing: content-box; width: 48px; padding: 0; border: 2px solid #7a5a24; border-radius: 0; }
+.neighbor:hover { border-color: var(--gold); }
+.outer-wall { display: grid; place-items: center; height: 48px; border-style: dashed; font-size: 0.7rem; text-align: center; }
+.to-left { grid-area: left; }
+.to-right { grid-area: right; }
+.to-up { grid-area: up; }
+.to-down { grid-area: down; }
+
+.hint { text-align: center; }
+
+.scores { display: flex; justify-content: space-between; margin: 0; }
+.scores div { display: block; }
+.scores dt { font-size: 0.78rem; color: var(--muted-foreground); }
+.scores dd { margin: 0; font: 1.2rem var(--font-heading); }
+
+.shortlist { display: flex; justify-content: space-between; margin: 0; padding: 0; list-style: none; }
+.shortlist li { margin: 0; }
+.shortlist button { display: grid; gap: 0.2rem; width: 48px; padding: 0; border-radius: 0; font-size: 0.75rem; text-align: center; }
+.shortlist button:hover :global(.print) { outline: 2px solid var(--gold); }
+.shortlist [aria-current] :global(.print) { outline: 3px solid var(--coral); }

@@ -1,0 +1,73 @@
+// The label for the picture in front of the visitor, and the best of the rest of her room.
+import ../rules/address { Heading }
+import ../rules/guide { exhibit_at, place_in }
+import ../rules/hanging { picture_at }
+import ../rules/level
+import ../rules/notation { place_name, write_spaced }
+import ../rules/picture { Picture }
+import ../visit
+import ./print { Print }
+
+const shortlist_size = 5
+
+pub view Label() {
+  live exhibit = exhibit_at(visit.here)
+
+  <div class="compass">
+    <div
+      class="framed"
+      role="img"
+      aria-label="The picture in {place_name(visit.here, level.frame)}"
+    >
+      <Print picture={@exhibit.picture}/>
+    </div>
+    for heading in Heading.all { <Neighbor heading={heading} own={@exhibit.picture}/> }
+  </div>
+  <p class="hint">"Each neighbor differs by the one ringed square."</p>
+  <dl class="scores">
+    <div><dt>"Symmetry"</dt><dd>"{@exhibit.order.symmetry_percent().to_fixed(1)}%"</dd></div>
+    <div><dt>"Smoothness"</dt><dd>"{@exhibit.order.smoothness_percent().to_fixed(1)}%"</dd></div>
+    <div>
+      <dt>"In this room"</dt>
+      <dd>"No. {place_in(visit.ranking, @exhibit.order)} of {visit.ranking.size}"</dd>
+    </div>
+  </dl>
+  <h3>"The guide's top five"</h3>
+  <Shortlist/>
+  <h3>"Its only address"</h3>
+  <p class="address">{write_spaced(visit.here)}</p>
+}
+
+view Neighbor(heading: Heading, own: Picture) {
+  if visit.here.step(heading) is some(next) {
+    picture = picture_at(next)
+    <button
+      class="plain neighbor to-{heading.name}"
+      aria-label="Step {heading.name}"
+      on.click={visit.look_at(next)}
+    >
+      <Print picture={picture} ringed={picture.differences(own)}/>
+    </button>
+  } else {
+    <span class="outer-wall to-{heading.name}">"Outer wall"</span>
+  }
+}
+
+view Shortlist() {
+  <ol class="shortlist">
+    for i, exhibit in visit.ranking[..shortlist_size] key i {
+      name = place_name(exhibit.address, level.frame)
+      <li>
+        <button
+          class="plain"
+          aria-label="Go to {name}"
+          aria-current={if exhibit.address == visit.here { "true" }}
+          on.click={visit.look_at(exhibit.address)}
+        >
+          <Print picture={exhibit.picture}/>
+          <span>"{exhibit.order.percent().to_fixed(1)}%"</span>
+        </button>
+      </li>
+    }
+  </ol>
+}

@@ -1,0 +1,38 @@
+import test_tabs { css, wait }
+import ../helpers { caption, open_museum, printed, shown_address }
+import ../rules/postcards { Postcard }
+
+with test_tabs
+
+test "the label shows the picture, with each neighbor's one different square ringed" {
+  tab = open_museum()
+  cat = Postcard.cat.picture()
+  expect printed(tab, ".framed") == cat
+  for side in ["left", "right", "up", "down"] {
+    [square] = printed(tab, ".to-{side}").differences(cat) else panic("one square differs")
+    expect tab.attribute(css(".to-{side} .ring"), "x") == some("{square % 16 - 1}")
+    expect tab.attribute(css(".to-{side} .ring"), "y") == some("{square / 16 - 1}")
+  }
+}
+
+test "a click on a neighbor steps to it, even in the next room" {
+  tab = open_museum()
+  expect shown_address(tab).ends_with("E5C6H4")
+  next_door = printed(tab, ".to-right")
+  tab.click("Step right")
+  wait(2s)
+  expect printed(tab, ".framed") == next_door
+  expect shown_address(tab).ends_with("E5D6A4") and caption(tab)[0] == "Room D"
+}
+
+// These figures were worked out apart from the page's code, from the cat's art.
+test "the label and the guide give the cat's scores" {
+  tab = open_museum()
+  expect tab.texts(css(".scores dd")) == ["80.5%", "63.3%", "No. 2 of 32"]
+  expect tab.texts(css(".shortlist li")) == ["72.3%", "71.9%", "71.9%", "71.7%", "71.7%"]
+  expect tab.texts(css(".guide-bar p"))
+    == ["The guide: “Frame F2 is the most orderly in your room: 80.5% symmetric and 64.2% smooth.”"]
+  tab.click("Show me")
+  expect tab.has_text(css(".guide-bar p"), "The one in front of you, Frame F2, is")
+  expect tab.texts(css(".scores dd")) == ["80.5%", "64.2%", "No. 1 of 32"]
+}
