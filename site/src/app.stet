@@ -3,7 +3,7 @@ import widgets/toasts
 import ./commands
 import ./views/guide_bar { GuideBar }
 import ./views/halls { Halls }
-import ./views/label { Label }
+import ./views/panel { Panel }
 import ./views/signposts { Caption, ZoomBar }
 
 view Page() {
@@ -19,10 +19,7 @@ view Page() {
       <div class="stage"><Halls/><Caption/><ZoomBar/></div>
       <GuideBar/>
     </section>
-    <aside class="panel">
-      <h1>"Museum of Every Picture"</h1>
-      <div class="page"><Label/></div>
-    </aside>
+    <Panel/>
     <toasts.ToastList/>
   </main>
 }

@@ -56,3 +56,15 @@ pub fn printed(tab: BrowserTab, selector: Str) -> Picture {
   path = tab.attribute(css("{selector} path"), "d") else ""
   Picture.from((column, row) => path.contains("M{column} {row}h1v1h-1z"))
 }
+
+// Moves the mouse to the middle of a square of the pad.
+pub fn point_at_square(tab: BrowserTab, column: Int, row: Int) {
+  tab.point_at(css("#pad"), F64(column) + 0.5, F64(row) + 0.5)
+}
+
+pub fn draw_line(tab: BrowserTab, from: (Int, Int), to: (Int, Int)) {
+  point_at_square(tab, from.0, from.1)
+  tab.pointer_down()
+  point_at_square(tab, to.0, to.1)
+  tab.pointer_up()
+}

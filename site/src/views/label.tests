@@ -6,6 +6,7 @@ with test_tabs
 
 test "the label shows the picture, with each neighbor's one different square ringed" {
   tab = open_museum()
+  tab.click("This picture")
   cat = Postcard.cat.picture()
   expect printed(tab, ".framed") == cat
   for side in ["left", "right", "up", "down"] {
@@ -17,6 +18,7 @@ test "the label shows the picture, with each neighbor's one different square rin
 
 test "a click on a neighbor steps to it, even in the next room" {
   tab = open_museum()
+  tab.click("This picture")
   expect shown_address(tab).ends_with("E5C6H4")
   next_door = printed(tab, ".to-right")
   tab.click("Step right")
@@ -28,6 +30,7 @@ test "a click on a neighbor steps to it, even in the next room" {
 // These figures were worked out apart from the page's code, from the cat's art.
 test "the label and the guide give the cat's scores" {
   tab = open_museum()
+  tab.click("This picture")
   expect tab.texts(css(".scores dd")) == ["80.5%", "63.3%", "No. 2 of 32"]
   expect tab.texts(css(".shortlist li")) == ["72.3%", "71.9%", "71.9%", "71.7%", "71.7%"]
   expect tab.texts(css(".guide-bar p"))

@@ -1,0 +1,6 @@
+.tools { display: flex; gap: 0.15rem; margin-top: -0.4rem; }
+.tools button { flex: 1; flex-direction: column; gap: 0.1rem; height: auto; padding: 0.35rem 0; font-size: 0.72rem; }
+
+.postcards { display: flex; justify-content: space-between; }
+.postcards button { box-sizing: content-box; width: 32px; padding: 0; border: 5px solid var(--paper); border-radius: 2px; }
+.postcards button:hover { outline: 2px solid var(--gold); }

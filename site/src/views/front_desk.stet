@@ -1,0 +1,54 @@
+// The front desk, where a visitor draws a picture and asks where it is.
+import icons { Icon }
+import ../desk
+import ../rules/picture { Picture }
+import ../rules/postcards { Postcard }
+import ../rules/sketch { inverted }
+import ./pad { Pad }
+import ./print { Print }
+
+pub view FrontDesk() {
+  <Pad/>
+  <div class="tools">
+    <Tool
+      label="Undo"
+      icon={icons.undo_2}
+      disabled={not desk.history.can_undo()}
+      on.click={desk.undo_change()}
+    />
+    <Tool
+      label="Redo"
+      icon={icons.redo_2}
+      disabled={not desk.history.can_redo()}
+      on.click={desk.redo_change()}
+    />
+    <Tool
+      label="Mirror"
+      icon={icons.flip_horizontal_2}
+      aria-pressed={desk.is_mirrored}
+      on.click={desk.toggle_mirror()}
+    />
+    <Tool
+      label="Invert"
+      icon={icons.contrast}
+      on.click={desk.replace_with(inverted(desk.drawing))}
+    />
+    <Tool label="Clear" icon={icons.eraser} on.click={desk.replace_with(Picture {})}/>
+  </div>
+  <h3>"Or start from a postcard"</h3>
+  <div class="postcards">
+    for postcard in Postcard.all {
+      <button
+        class="plain"
+        aria-label="The {postcard.name}"
+        on.click={desk.replace_with(postcard.picture())}
+      >
+        <Print picture={postcard.picture()}/>
+      </button>
+    }
+  </div>
+}
+
+view Tool(label: Str, icon: icons.Drawing, ...button) {
+  <button class="ghost" ...><Icon name={icon}/>{label}</button>
+}

@@ -1,0 +1,70 @@
+import test_tabs { BrowserTab, css }
+import ../helpers { draw_line, open_museum, point_at_square, printed, shown_address }
+import ../rules/picture { Picture }
+import ../rules/postcards { Postcard }
+
+with test_tabs
+
+fn black_squares(tab: BrowserTab) -> List<Int> {
+  printed(tab, "#pad").differences(Picture {}).map(it => Int(it))
+}
+
+test "a stroke draws, one from a black square rubs out, and each is one step to undo" {
+  tab = open_museum()
+  expect tab.is_disabled("Undo")
+  draw_line(tab, (2, 1), (6, 1))
+  expect black_squares(tab) == [18, 19, 20, 21, 22]
+  draw_line(tab, (5, 1), (9, 1))
+  expect black_squares(tab) == [18, 19, 20]
+  tab.click("Undo")
+  expect black_squares(tab) == [18, 19, 20, 21, 22]
+  tab.press("ctrl+z")
+  expect black_squares(tab) == [] and tab.is_disabled("Undo")
+  tab.click("Redo")
+  expect black_squares(tab) == [18, 19, 20, 21, 22]
+}
+
+test "a postcard, Invert and Clear can each be undone" {
+  tab = open_museum()
+  tab.click("Mirror")
+  draw_line(tab, (0, 0), (1, 0))
+  tab.click("The heart")
+  expect printed(tab, "#pad") == Postcard.heart.picture()
+  tab.click("Invert")
+  expect printed(tab, "#pad").differences(Postcard.heart.picture()).size == 256
+  tab.click("Clear")
+  tab.click("Clear")
+  expect black_squares(tab) == []
+  for _ in 0..3 { tab.click("Undo") }
+  expect black_squares(tab) == [0, 1, 14, 15]
+}
+
+test "undoing in the middle of a stroke ends it" {
+  tab = open_museum()
+  point_at_square(tab, 0, 0)
+  tab.pointer_down()
+  tab.press("ctrl+z")
+  point_at_square(tab, 5, 0)
+  tab.pointer_up()
+  expect black_squares(tab) == []
+}
+
+test "a second finger isn't joined to the first, and an interrupted stroke is kept" {
+  tab = open_museum()
+  tab.finger_down(css("#pad"), 0.5, 0.5, finger: 1)
+  tab.finger_down(css("#pad"), 0.5, 2.5, finger: 2)
+  tab.finger_move(css("#pad"), 5.5, 0.5, finger: 1)
+  tab.cancel_touch()
+  point_at_square(tab, 9, 9)
+  expect black_squares(tab) == [0, 32]
+  tab.click("Undo")
+  expect black_squares(tab) == [0]
+}
+
+test "the keyboard draws on the pad, without walking the visitor" {
+  tab = open_museum()
+  for key in ["right", "space", "down", "enter"] { tab.press_in(css("#pad"), key) }
+  expect black_squares(tab) == [120, 136]
+  tab.click("This picture")
+  expect shown_address(tab).ends_with("C6H4")
+}

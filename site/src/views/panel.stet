@@ -1,0 +1,31 @@
+// The panel beside the halls.
+import widgets/tabs
+import ./front_desk { FrontDesk }
+import ./label { Label }
+
+pub table Tab | title: Str {
+  desk        | "Front desk"
+  picture     | "This picture"
+}
+
+var tab = Tab.desk
+
+pub fn show(chosen: Tab) { @tab = chosen }
+
+pub view Panel() {
+  <aside class="panel">
+    <header>
+      <h1>"Museum of Every Picture"</h1>
+      <p class="hint">"Every 16 × 16 picture in black and white already hangs here, including the one you're about to draw."</p>
+    </header>
+    <tabs.Tabs id="panel" aria-label="Panel" items={Tab.all} selected={@tab} on.select={show(value)}>
+      view label(item) { {item.title} }
+    </tabs.Tabs>
+    <tabs.Panel id="panel" class="page">
+      match @tab {
+        :desk => <FrontDesk/>
+        :picture => <Label/>
+      }
+    </tabs.Panel>
+  </aside>
+}
