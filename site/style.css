@@ -31,6 +31,7 @@
   background: #1b1822;
 }
 
+.panel > * { flex: none; }
 .panel h1 { margin: 0; font-size: 1.45rem; line-height: 1.15; color: var(--gold); }
 
 .panel h3 {

@@ -4,7 +4,7 @@ import ./desk
 import ./rules/address { Heading }
 import ./visit
 
-pub type Request = walk(Heading) | zoom(by: Int) | see_room | see_favorite | undo | redo
+pub type Request = walk(Heading) | zoom(by: Int) | see_room | see_favorite | skip | undo | redo
 
 pub live commands: List<Command<Request>> = [
   Command { id: Request.walk(:left), label: "Go left", keys: "left" },
@@ -15,6 +15,7 @@ pub live commands: List<Command<Request>> = [
   Command { id: Request.zoom(1), label: "Zoom out", keys: "-" },
   Command { id: Request.see_room, label: "Go back to your room", keys: "0" },
   Command { id: Request.see_favorite, label: "See the guide's pick", keys: "g" },
+  Command { id: Request.skip, label: "Skip a flight", keys: "escape" },
   Command { id: Request.undo, label: "Undo at the desk", keys: "mod+z" },
   Command { id: Request.redo, label: "Redo at the desk", keys: "mod+shift+z" },
 ]
@@ -25,6 +26,7 @@ pub fn run(request: Request) {
     :zoom(by) => visit.zoom_to(visit.aimed_level + by)
     :see_room => visit.return_to_room()
     :see_favorite => visit.see_favorite()
+    :skip => visit.end_trip()
     :undo => desk.undo_change()
     :redo => desk.redo_change()
   }

@@ -25,6 +25,12 @@ pub var camera = Camera.framing(@here, level.room, @stage)
 pub var cast = Cast(@here, @favorite.address)
 var flight: Flight? = none
 
+// A trip is a flight that she's taken on. The pointer can't break it off halfway, in the middle of
+// nowhere.
+pub var is_on_trip = false
+
+pub live lowest_level_reached = if @flight is some(flight) and not flight.is_descending() { level.museum } else { @camera.level() }
+
 pub live is_moving = @flight is not none
 
 // The level that the camera is at, or is on its way to.
@@ -34,10 +40,22 @@ pub live aimed_level = (@flight?.to else @camera).level()
 pub live in_view = @camera.middle.address()
 
 pub fn go_to(address: Address, at: Level, haste: F64 = 1.0) {
+  end_trip()
   stand_at(address)
   target = Camera.framing(address, at, @stage)
   @flight = Flight(@camera, target, @stage, haste)
   if Window.matches_media("(prefers-reduced-motion: reduce)") { land() }
+}
+
+pub fn take_off(address: Address) {
+  // A change of mind in midair sets off from where the camera is.
+  @is_on_trip = false
+  go_to(address, level.room)
+  @is_on_trip = @flight is not none
+}
+
+pub fn end_trip() {
+  if @is_on_trip { land() }
 }
 
 fn stand_at(address: Address) {
@@ -80,6 +98,7 @@ pub fn target_at(x: F64, y: F64) -> Address? {
 // A click goes into a district or a room, and up to a frame. A second click on that frame goes
 // closer, or steps back.
 pub fn click(x: F64, y: F64) {
+  if @is_on_trip { return }
   target = target_at(x, y) else return
   at = @camera.level()
   if at > level.room {
@@ -93,6 +112,7 @@ pub fn click(x: F64, y: F64) {
 
 // Follows a drag, a pinch or the wheel.
 pub fn follow(motion: Motion) {
+  if @is_on_trip { return }
   @flight = none
   (grip, x, y) = grip_of(motion)
   @camera = @camera.holding(grip, x + motion.dx, y + motion.dy, motion.scale, @stage)
@@ -123,6 +143,7 @@ pub fn see_favorite() { look_at(@favorite.address) }
 fn land() {
   @camera = Camera.framing(@here, @aimed_level, @stage)
   @flight = none
+  @is_on_trip = false
 }
 
 pub fn advance(seconds: F64) {

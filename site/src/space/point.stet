@@ -114,3 +114,9 @@ pub fn next_place(address: Address, at: Level, heading: Heading) -> Address? {
   next = middle_of(address, level.frame).moved(across, up).address()
   if next.shares(at, address) { none } else { next }
 }
+
+// It's in a straight line, from the middle of one frame to that of the other.
+pub fn meters_between(from: Address, to: Address) -> F64 {
+  (across, up) = middle_of(from, level.frame).way_to(middle_of(to, level.frame))
+  across.hypot(up) / plan.units_per_meter
+}

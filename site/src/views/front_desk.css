@@ -4,3 +4,6 @@
 .postcards { display: flex; justify-content: space-between; }
 .postcards button { box-sizing: content-box; width: 32px; padding: 0; border: 5px solid var(--paper); border-radius: 2px; }
 .postcards button:hover { outline: 2px solid var(--gold); }
+
+.fly { height: 2.75rem; font-size: 1rem; }
+.whereabouts { margin-top: -0.35rem; text-align: center; }

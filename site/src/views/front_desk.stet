@@ -1,13 +1,20 @@
 // The front desk, where a visitor draws a picture and asks where it is.
 import icons { Icon }
 import ../desk
+import ../rules/amounts
+import ../rules/hanging { address_of }
 import ../rules/picture { Picture }
 import ../rules/postcards { Postcard }
 import ../rules/sketch { inverted }
+import ../space/point { meters_between }
+import ../trips
+import ../visit
 import ./pad { Pad }
 import ./print { Print }
 
 pub view FrontDesk() {
+  live address = address_of(desk.drawing)
+
   <Pad/>
   <div class="tools">
     <Tool
@@ -35,6 +42,14 @@ pub view FrontDesk() {
     />
     <Tool label="Clear" icon={icons.eraser} on.click={desk.replace_with(Picture {})}/>
   </div>
+  <button class="primary fly" on.click={trips.fly_to(@address)}><Icon name={icons.send}/>"Fly me to it"</button>
+  <p class="hint whereabouts">
+    if @address == visit.here {
+      "You're standing in front of it."
+    } else {
+      "It hangs {amounts.distance(meters_between(visit.here, @address))} from you."
+    }
+  </p>
   <h3>"Or start from a postcard"</h3>
   <div class="postcards">
     for postcard in Postcard.all {
@@ -47,6 +62,7 @@ pub view FrontDesk() {
       </button>
     }
   </div>
+  <button on.click={trips.fly_anywhere()}><Icon name={icons.dices}/>"Take me anywhere"</button>
 }
 
 view Tool(label: Str, icon: icons.Drawing, ...button) {

@@ -8,8 +8,19 @@ import ../visit
 pub view GuideBar() {
   <div class="guide-bar">
     <Icon name={icons.award}/>
-    <p role="status"><strong>"The guide: "</strong>{remark(visit.ranking, visit.here == visit.favorite.address)}</p>
-    <button on.click={visit.see_favorite()}>"Show me"</button>
+    <p role="status">
+      <strong>"The guide: "</strong>
+      if visit.is_on_trip {
+        "“Hold on to your hat.”"
+      } else {
+        {remark(visit.ranking, visit.here == visit.favorite.address)}
+      }
+    </p>
+    if visit.is_on_trip {
+      <button on.click={visit.end_trip()}>"Skip the flight"</button>
+    } else {
+      <button on.click={visit.see_favorite()}>"Show me"</button>
+    }
   </div>
 }
 

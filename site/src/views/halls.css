@@ -3,6 +3,7 @@ canvas {
   inset: 0;
   width: 100%;
   height: 100%;
+  outline: none;
   cursor: pointer;
   touch-action: none;
 }

@@ -20,6 +20,7 @@ pub view Halls() {
   <canvas
     id="halls"
     role="img"
+    tabindex="-1"
     aria-label="The halls of the museum"
     class.dragging={@pointers.count() > 0}
     on.mount={await animate(element)}

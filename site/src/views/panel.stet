@@ -2,10 +2,12 @@
 import widgets/tabs
 import ./front_desk { FrontDesk }
 import ./label { Label }
+import ./route { Route }
 
 pub table Tab | title: Str {
   desk        | "Front desk"
   picture     | "This picture"
+  directions | "Directions"
 }
 
 var tab = Tab.desk
@@ -25,6 +27,7 @@ pub view Panel() {
       match @tab {
         :desk => <FrontDesk/>
         :picture => <Label/>
+        :directions => <Route/>
       }
     </tabs.Panel>
   </aside>

@@ -1,0 +1,75 @@
+import test_tabs { BrowserTab, becomes_true, css, wait }
+import ./helpers { caption, draw_line, open_museum, outlined_frames, picture_on_wall, printed }
+import ./rules/picture { Picture }
+import ./rules/postcards { Postcard }
+
+with test_tabs
+
+fn picture_in_front(tab: BrowserTab) -> Picture {
+  [frame] = outlined_frames(tab) else panic("one frame is outlined")
+  picture_on_wall(tab, frame)
+}
+
+test "a drawing is flown to, by way of the whole museum, and it's on the wall there" {
+  set_time_limit(120s)
+  tab = open_museum()
+  draw_line(tab, (0, 0), (15, 15))
+  tab.click("Fly me to it")
+  expect tab.is_visible("On our way…")
+  expect becomes_true(8s, () => caption(tab)[0] == "The whole museum")
+  expect tab.count(css(".legs .ahead")) > 30
+  expect becomes_true(8s, () => tab.is_visible("Here it is. It has always hung here."))
+  expect tab.count(css(".legs .ahead")) == 0
+  wait(1s)
+  expect picture_in_front(tab) == Picture.from((x, y) => x == y)
+}
+
+test "the pointer can't break off a flight, but Skip lands it" {
+  tab = open_museum()
+  tab.click("The heart")
+  tab.click("Fly me to it")
+  wait(1s)
+  tab.scroll_by(css("#halls"), 0.0, 100.0)
+  tab.click(css("#halls"))
+  tab.click("Skip the flight")
+  wait(1s)
+  expect picture_in_front(tab) == Postcard.heart.picture()
+}
+
+test "a second flight that's asked for in midair goes to the second drawing" {
+  tab = open_museum()
+  tab.click("The heart")
+  tab.click("Fly me to it")
+  wait(1s)
+  tab.click("Front desk")
+  tab.click("The boat")
+  tab.click("Fly me to it")
+  tab.press("escape")
+  wait(1s)
+  expect picture_in_front(tab) == Postcard.boat.picture()
+}
+
+// That square is the third bit of the count across, so changing it mirrors the row of frames.
+test "the directions to a near relative are short, and right" {
+  tab = open_museum()
+  tab.click("The cat")
+  expect tab.is_visible("You're standing in front of it.")
+  draw_line(tab, (7, 6), (7, 6))
+  expect tab.is_visible("It hangs 11 meters from you.")
+  tab.click("Fly me to it")
+  wait(2s)
+  expect tab.texts(css(".legs li")) == ["7 left to Frame A4"]
+  expect tab.is_visible("It's 11 meters from where you set out, or 8 seconds on foot.")
+  tab.press("down")
+  tab.click("Take me back")
+  expect tab.texts(css(".legs li")) == ["1 up to Frame A4"]
+}
+
+test "anywhere is static" {
+  tab = open_museum()
+  tab.click("Directions")
+  expect tab.has_text(css(".empty"), "Draw something at the front desk")
+  tab.click("Front desk")
+  tab.click("Take me anywhere")
+  expect 96 < printed(tab, ".framed").differences(Picture {}).size < 160
+}

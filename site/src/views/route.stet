@@ -1,0 +1,46 @@
+// The directions for the latest trip.
+import ../rules/amounts
+import ../rules/directions { Leg, legs }
+import ../rules/hanging { picture_at }
+import ../rules/notation { place_name }
+import ../space/point { meters_between }
+import ../trips { Trip }
+import ../visit
+import ./print { Print }
+
+pub view Route() {
+  if trips.latest is some(trip) {
+    <Summary trip={trip}/>
+    <p class="hint">"Each line moves you by whole places of one size, starting with the largest."</p>
+    <ol class="legs">
+      for leg in legs(trip.from, trip.to) key leg.at {
+        <li class.ahead={is_ahead(leg)}><span>{leg.in_words()}</span>" to "<b>{place_name(trip.to, leg.at)}</b></li>
+      }
+    </ol>
+  } else {
+    <p class="empty">"Draw something at the front desk and ask to be flown there. The directions will be here, in case you'd rather walk."</p>
+  }
+}
+
+view Summary(trip: Trip) {
+  meters = meters_between(trip.from, trip.to)
+  <div class="summary">
+    <div class="framed"><Print picture={picture_at(trip.to)}/></div>
+    <div>
+      <p class="news" role="status">
+        if visit.is_on_trip {
+          "On our way…"
+        } else if visit.here == trip.to {
+          "Here it is. It has always hung here."
+        } else {
+          "You've wandered off. "
+          <button class="link" on.click={trips.fly_to(trip.to)}>"Take me back"</button>
+        }
+      </p>
+      <p class="length">"It's {amounts.distance(meters)} from where you set out, or {amounts.walking_time(meters)} on foot."</p>
+    </div>
+  </div>
+}
+
+// The legs light up as the flight comes down past their levels.
+fn is_ahead(leg: Leg) -> Bool { visit.is_on_trip and leg.at < visit.lowest_level_reached }
