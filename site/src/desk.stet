@@ -17,7 +17,11 @@ pub fn toggle_mirror() { @is_mirrored = not @is_mirrored }
 pub fn begin_stroke(pointer: Int, cell: Cell) {
   end_any_stroke()
   if not cell.is_on_pad() { return }
-  brush = Brush { is_black: not @drawing.is_black(cell.column, cell.row), is_mirrored: @is_mirrored }
+  brush = Brush {
+    is_black: not @drawing.is_black(cell.column, cell.row),
+    is_mirrored: @is_mirrored,
+  }
+
   @stroke = Stroke { pointer, brush, last: cell, before: @drawing }
   continue_stroke(pointer, cell)
 }

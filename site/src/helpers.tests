@@ -49,7 +49,9 @@ fn frames_where(tab: BrowserTab, across: F64, down: F64, color: TestColor) -> Li
 pub fn caption(tab: BrowserTab) -> List<Text> { tab.texts(css(".caption > *")) }
 
 // The address on the label of the picture that the visitor is at.
-pub fn shown_address(tab: BrowserTab) -> Text { tab.texts(css(".address")).join("").replace(" ", "") }
+pub fn shown_address(tab: BrowserTab) -> Text {
+  tab.texts(css(".address")).join("").replace(" ", "")
+}
 
 // Reads a picture back from the SVG path that's inside an element.
 pub fn printed(tab: BrowserTab, selector: Str) -> Picture {

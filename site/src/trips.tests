@@ -1,5 +1,7 @@
 import test_tabs { BrowserTab, becomes_true, css, wait }
-import ./helpers { caption, draw_line, open_museum, outlined_frames, picture_on_wall, printed }
+import ./helpers {
+  canvas_of, caption, draw_line, open_museum, outlined_frames, picture_on_wall, printed,
+}
 import ./rules/picture { Picture }
 import ./rules/postcards { Postcard }
 
@@ -72,4 +74,17 @@ test "anywhere is static" {
   tab.click("Front desk")
   tab.click("Take me anywhere")
   expect 96 < printed(tab, ".framed").differences(Picture {}).size < 160
+}
+
+test "in mid-flight, the picture on show has the destination's edges and is still gray inside" {
+  tab = open_museum()
+  tab.click("The invader")
+  tab.click("Fly me to it")
+  expect becomes_true(12s, () => tab.count(css(".legs .ahead")) < 25)
+
+  // A square is a fortieth of the canvas's height, and the invader's top left corner is black.
+  canvas = canvas_of(tab)
+  (x, y, square) = (canvas.width / 2.0, canvas.height / 2.0, (canvas.height / 40.0).floor())
+  expect tab.color_at(css("#halls"), x - 7.5 * square, y - 7.5 * square).r < 50
+  expect 100 < tab.color_at(css("#halls"), x + 2.0, y + 2.0).r < 150
 }

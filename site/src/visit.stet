@@ -13,6 +13,7 @@ import ./space/point { Point, middle_of, next_place }
 import ./space/stage { Stage }
 
 const pin_reach = 40.0  // It's in pixels.
+const warp_fade_seconds = 0.25
 
 // The frame that she's looking at. It changes at once, and the camera and her figure catch up.
 pub var here = address_of(Postcard.cat.picture())
@@ -25,11 +26,18 @@ pub var camera = Camera.framing(@here, level.room, @stage)
 pub var cast = Cast(@here, @favorite.address)
 var flight: Flight? = none
 
+// It rises to 1 while the camera is going too fast for the museum to be shown.
+pub var warp = 0.0
+
 // A trip is a flight that she's taken on. The pointer can't break it off halfway, in the middle of
 // nowhere.
 pub var is_on_trip = false
 
-pub live lowest_level_reached = if @flight is some(flight) and not flight.is_descending() { level.museum } else { @camera.level() }
+pub live lowest_level_reached = if @flight is some(flight) and not flight.is_descending() {
+  level.museum
+} else {
+  @camera.level()
+}
 
 pub live is_moving = @flight is not none
 
@@ -148,6 +156,8 @@ fn land() {
 
 pub fn advance(seconds: F64) {
   if @cast.is_moving() { @cast.advance(seconds) }
+  is_fast = @flight is some(flight) and flight.is_a_blur()
+  @warp = (@warp + (if is_fast { seconds } else { -seconds }) / warp_fade_seconds).clamp(0.0, 1.0)
   var moving = @flight else return
   moving.advance(seconds)
   if moving.is_over() { return land() }

@@ -15,10 +15,19 @@ import ./people { paint_guide, paint_passers_by, paint_visitor }
 import ./room { Fittings, paint_room }
 import ./sheets { Sheets }
 import ./tags { paint_pin, paint_target }
+import ./warp { paint_warp }
 
 // Everything that the picture depends on, so it needs painting only when this changes. `target` is
-// what the pointer is over.
-pub data Scene { camera: Camera, cast: Cast, target: Address?, stage: Stage, pixel_ratio: F64 }
+// what the pointer is over, and `warp` is how far a fast flight has hidden the museum, from 0 to 1.
+pub data Scene {
+  camera: Camera,
+  cast: Cast,
+  target: Address?,
+  is_on_trip: Bool,
+  warp: F64,
+  stage: Stage,
+  pixel_ratio: F64,
+}
 
 pub type Painter {
   pen: Pen,
@@ -37,6 +46,15 @@ pub fn Painter.show(edit self, scene: Scene) {
   @painted = scene
   @sheets.begin_frame()
   fit_canvas(@pen, scene)
+  if scene.warp < 1.0 { @paint_museum(scene) }
+  if scene.warp > 0.0 {
+    @pen.global_alpha = scene.warp
+    paint_warp(@pen, scene.camera, scene.stage)
+    @pen.global_alpha = 1
+  }
+}
+
+fn Painter.paint_museum(edit self, scene: Scene) {
   block(@pen, night, 0.0, 0.0, scene.stage.width, scene.stage.height)
 
   // Just past each level, its places shut, and the next level's signs fade in over them.
@@ -148,5 +166,6 @@ fn paint_tags(pen: Pen, scene: Scene) {
   }
 
   (x, y) = scene.camera.pixel_of(middle_of(scene.cast.here, level.frame), scene.stage)
-  if scene.camera.zoom > 1.8 and scene.stage.has(x, y) { paint_pin(pen, x, y) }
+  label = if scene.is_on_trip { "We're going here" } else { "You are here" }
+  if scene.camera.zoom > 1.8 and scene.stage.has(x, y) { paint_pin(pen, label, x, y) }
 }

@@ -4,6 +4,7 @@ import browser
 import ../rules/address { Address, spots }
 import ../rules/hanging { is_settled, picture_at }
 import ../rules/level { Level }
+import ../rules/notation
 import ../rules/picture { side, square_count }
 import ../space/plan
 import ./pen { coin_toss }
@@ -17,33 +18,37 @@ const white: [u8; 4] = [250, 246, 236, 255]
 // An unsettled square could be either, so it's shown as faint static.
 const grays: [[u8; 4]; 2] = [[108, 102, 122, 255], [146, 140, 158, 255]]
 
-// Making more than this in one frame would make the motion stutter.
-const most_new_sheets_in_a_frame = 6
+// Hundreds of rooms can come into sight together, and making all their sheets in one frame would
+// make the motion stutter.
+const most_new_rooms_in_a_frame = 12
 
 // The sheets that were used in this frame and the last.
 pub type Sheets {
-  current: Map<(Level, Address), OffscreenCanvas> = Map(),
-  earlier: Map<(Level, Address), OffscreenCanvas> = Map(),
-  new_count: Int = 0,
+  current: Map<Text, OffscreenCanvas> = Map(),
+  earlier: Map<Text, OffscreenCanvas> = Map(),
+  new_rooms: Int = 0,
 }
 
 pub fn Sheets.new() -> Sheets { Sheets {} }
 
 pub fn Sheets.begin_frame(edit self) {
   @earlier = replace(edit @current, Map())
-  @new_count = 0
+  @new_rooms = 0
 }
 
 // Whether a sheet had to be left for the next frame.
-pub fn Sheets.is_behind(self) -> Bool { @new_count > most_new_sheets_in_a_frame }
+pub fn Sheets.is_behind(self) -> Bool { @new_rooms > most_new_rooms_in_a_frame }
 
 // The sheet for a room or a district. It's none if it has to wait for the next frame.
 pub fn Sheets.get(edit self, address: Address, at: Level) -> OffscreenCanvas? {
-  key = (at, address)
+  key = "{at} {notation.write(address)}"
   if @current.get(key) is some(sheet) { return sheet }
   found = @earlier.get(key) else {
-    @new_count += 1
-    if @is_behind() { return none }
+    if at == level.room {
+      @new_rooms += 1
+      if @is_behind() { return none }
+    }
+
     make_sheet(address, at)
   }
 

@@ -4,13 +4,13 @@ import ../space/camera { Rect }
 import ./pen { Pen, coral, disc, night, polygon }
 
 // A map pin, whose point is at this pixel.
-pub fn paint_pin(pen: Pen, x: F64, y: F64) {
+pub fn paint_pin(pen: Pen, label: Str, x: F64, y: F64) {
   disc(pen, night, x, y - 20.0, 12.0)
   polygon(pen, night, [(x - 10.5, y - 14.0), (x, y + 3.0), (x + 10.5, y - 14.0)])
   disc(pen, coral, x, y - 20.0, 10.0)
   polygon(pen, coral, [(x - 8.6, y - 15.0), (x, y), (x + 8.6, y - 15.0)])
   disc(pen, night, x, y - 20.0, 3.5)
-  paint_tag(pen, "You are here", coral, x, y - 47.0)
+  paint_tag(pen, label, coral, x, y - 47.0)
 }
 
 // Outlines and names the place that a click would go to.

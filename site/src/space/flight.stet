@@ -69,12 +69,15 @@ pub fn Flight.camera(self) -> Camera {
 }
 
 // In progress a second. It's slow at each end and at the top, where there's something to see.
-pub fn Flight.speed(self) -> F64 {
+fn Flight.speed(self) -> F64 {
   from_an_end = max(min(@progress - @start, @end - @progress), 0.0)
   from_a_sight = min(from_an_end, @progress.abs())
   stroll = min(0.3 + 6.0 * from_an_end.sqrt(), 3.0)
   @haste * min(stroll + (from_a_sight / 3.0).powi(3), 40.0)
 }
+
+// Whether it's passing more than about two and a half levels a second.
+pub fn Flight.is_a_blur(self) -> Bool { @speed() > 5.0 }
 
 pub fn Flight.advance(edit self, seconds: F64) {
   // Short steps keep a slow screen from jumping over the slow parts.

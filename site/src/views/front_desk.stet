@@ -42,7 +42,9 @@ pub view FrontDesk() {
     />
     <Tool label="Clear" icon={icons.eraser} on.click={desk.replace_with(Picture {})}/>
   </div>
-  <button class="primary fly" on.click={trips.fly_to(@address)}><Icon name={icons.send}/>"Fly me to it"</button>
+  <button class="primary fly" on.click={trips.fly_to(@address)}>
+    <Icon name={icons.send}/>"Fly me to it"
+  </button>
   <p class="hint whereabouts">
     if @address == visit.here {
       "You're standing in front of it."

@@ -7,7 +7,7 @@ import ./route { Route }
 pub table Tab | title: Str {
   desk        | "Front desk"
   picture     | "This picture"
-  directions | "Directions"
+  directions  | "Directions"
 }
 
 var tab = Tab.desk
@@ -18,9 +18,17 @@ pub view Panel() {
   <aside class="panel">
     <header>
       <h1>"Museum of Every Picture"</h1>
-      <p class="hint">"Every 16 × 16 picture in black and white already hangs here, including the one you're about to draw."</p>
+      <p class="hint">
+        "Every 16 × 16 picture in black and white already hangs here, including the one you're about to draw."
+      </p>
     </header>
-    <tabs.Tabs id="panel" aria-label="Panel" items={Tab.all} selected={@tab} on.select={show(value)}>
+    <tabs.Tabs
+      id="panel"
+      aria-label="Panel"
+      items={Tab.all}
+      selected={@tab}
+      on.select={show(value)}
+    >
       view label(item) { {item.title} }
     </tabs.Tabs>
     <tabs.Panel id="panel" class="page">

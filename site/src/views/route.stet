@@ -11,19 +11,26 @@ import ./print { Print }
 pub view Route() {
   if trips.latest is some(trip) {
     <Summary trip={trip}/>
-    <p class="hint">"Each line moves you by whole places of one size, starting with the largest."</p>
+    <p class="hint">
+      "Each line moves you by whole places of one size, starting with the largest."
+    </p>
     <ol class="legs">
       for leg in legs(trip.from, trip.to) key leg.at {
-        <li class.ahead={is_ahead(leg)}><span>{leg.in_words()}</span>" to "<b>{place_name(trip.to, leg.at)}</b></li>
+        <li class.ahead={is_ahead(leg)}>
+          <span>{leg.in_words()}</span>" to "<b>{place_name(trip.to, leg.at)}</b>
+        </li>
       }
     </ol>
   } else {
-    <p class="empty">"Draw something at the front desk and ask to be flown there. The directions will be here, in case you'd rather walk."</p>
+    <p class="empty">
+      "Draw something at the front desk and ask to be flown there. The directions will be here, in case you'd rather walk."
+    </p>
   }
 }
 
 view Summary(trip: Trip) {
   meters = meters_between(trip.from, trip.to)
+
   <div class="summary">
     <div class="framed"><Print picture={picture_at(trip.to)}/></div>
     <div>
@@ -37,7 +44,9 @@ view Summary(trip: Trip) {
           <button class="link" on.click={trips.fly_to(trip.to)}>"Take me back"</button>
         }
       </p>
-      <p class="length">"It's {amounts.distance(meters)} from where you set out, or {amounts.walking_time(meters)} on foot."</p>
+      <p class="length">
+        "It's {amounts.distance(meters)} from where you set out, or {amounts.walking_time(meters)} on foot."
+      </p>
     </div>
   </div>
 }

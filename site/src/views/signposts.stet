@@ -31,9 +31,9 @@ fn likeness_in(at: Level) -> Text {
 }
 
 pub view ZoomBar() {
-  live at = visit.aimed_level
+  live at = if visit.is_on_trip { visit.camera.level() } else { visit.aimed_level }
 
-  <div class="zoom-bar">
+  <div class="zoom-bar" inert={visit.is_on_trip}>
     <button
       class="ghost icon"
       aria-label="Zoom in"
