@@ -1,15 +1,29 @@
 // The drawing at the front desk.
 import extra/undo
+import storage
+import ./rules/hanging { address_of, picture_at }
+import ./rules/notation
 import ./rules/picture { Picture }
 import ./rules/sketch { Brush, Cell, paint_line }
 
 // `before` is the drawing as it was, and `pointer` is the finger or the mouse that's drawing.
 data Stroke { pointer: Int, brush: Brush, last: Cell, before: Picture }
 
-pub var drawing = Picture {}
+// A drawing outlasts a reload. It's kept as its address, which loses nothing.
+live saved = storage.slot("drawing", "", area: :tab, shows_notice: false)
+
+pub var drawing = saved_drawing() else Picture {}
 pub var is_mirrored = false
 pub var history = undo.History<Picture>.new()
 var stroke: Stroke? = none
+
+fn saved_drawing() -> Picture? { picture_at(try notation.read(@saved.value)) }
+
+task save_drawing {
+  restart on @drawing
+
+  @saved.set(notation.write(address_of(@drawing)))
+}
 
 pub fn toggle_mirror() { @is_mirrored = not @is_mirrored }
 

@@ -1,4 +1,7 @@
 // Being flown to a picture, with directions.
+import router
+import widgets/toasts
+import ./links
 import ./rules/address { Address }
 import ./rules/hanging { address_of }
 import ./rules/picture { Picture }
@@ -15,9 +18,23 @@ pub fn fly_to(address: Address) {
   panel.show(:directions)
   Window.scroll_into_view("halls")
   Window.focus("halls")
+  links.note_trip(address)
   visit.take_off(address)
 }
 
 pub fn fly_anywhere() {
   fly_to(address_of(Picture.from((_, _) => Random.below(2) == 1)))
+}
+
+// Back, Forward and a link that's pasted in all change the address from outside.
+task follow_links {
+  restart on router.url
+
+  match links.linked_address() {
+    some(address) => if address != visit.here { fly_to(address) }
+    none => {
+      toasts.show("That link isn't the address of a picture.", kind: :warning)
+      links.note_stroll(visit.here)
+    }
+  }
 }

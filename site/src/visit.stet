@@ -1,11 +1,10 @@
 // Where the visitor is, what she can see, and how she gets about.
 import extra/gestures { Motion }
 import widgets/toasts
+import ./links
 import ./rules/address { Address, Heading }
 import ./rules/guide
-import ./rules/hanging { address_of }
 import ./rules/level { Level }
-import ./rules/postcards { Postcard }
 import ./space/camera { Camera }
 import ./space/cast { Cast }
 import ./space/flight { Flight }
@@ -16,7 +15,7 @@ const pin_reach = 40.0  // It's in pixels.
 const warp_fade_seconds = 0.25
 
 // The frame that she's looking at. It changes at once, and the camera and her figure catch up.
-pub var here = address_of(Postcard.cat.picture())
+pub var here = links.linked_address() else links.entrance()
 
 pub live ranking = guide.ranking(@here)
 pub live favorite = @ranking[0]
@@ -68,6 +67,7 @@ pub fn end_trip() {
 
 fn stand_at(address: Address) {
   @here = address
+  links.note_stroll(address)
   @cast.move_to(address, @favorite.address)
 }
 

@@ -7,3 +7,6 @@
 
 .fly { height: 2.75rem; font-size: 1rem; }
 .whereabouts { margin-top: -0.35rem; text-align: center; }
+
+form { display: grid; grid-template-columns: minmax(0, 1fr) auto; gap: 0.5rem; }
+form p { grid-column: 1 / -1; font-size: 0.82rem; }

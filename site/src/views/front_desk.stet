@@ -3,6 +3,7 @@ import icons { Icon }
 import ../desk
 import ../rules/amounts
 import ../rules/hanging { address_of }
+import ../rules/notation
 import ../rules/picture { Picture }
 import ../rules/postcards { Postcard }
 import ../rules/sketch { inverted }
@@ -65,6 +66,37 @@ pub view FrontDesk() {
     }
   </div>
   <button on.click={trips.fly_anywhere()}><Icon name={icons.dices}/>"Take me anywhere"</button>
+  <AddressForm/>
+}
+
+view AddressForm() {
+  var typed = ""
+  var is_refused = false
+
+  fn look_up() {
+    address = notation.read_loosely(@typed) else {
+      @is_refused = true
+      return
+    }
+
+    trips.fly_to(address)
+  }
+
+  <form on.submit={look_up()}>
+    <input
+      aria-label="Address"
+      placeholder="Or paste an address"
+      autocomplete="off"
+      spellcheck="false"
+      aria-invalid={@is_refused}
+      value={edit @typed}
+      on.input={@is_refused = false}
+    />
+    <button disabled={@typed.is_blank()}>"Go"</button>
+    if @is_refused {
+      <p class="danger" role="alert">"No picture has that address. An address is {notation.pair_count} pairs of a letter and a digit, such as F6 C3."</p>
+    }
+  </form>
 }
 
 view Tool(label: Str, icon: icons.Drawing, ...button) {

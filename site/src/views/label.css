@@ -33,3 +33,5 @@
 .shortlist button { display: grid; gap: 0.2rem; width: 48px; padding: 0; border-radius: 0; font-size: 0.75rem; text-align: center; }
 .shortlist button:hover :global(.print) { outline: 2px solid var(--gold); }
 .shortlist [aria-current] :global(.print) { outline: 3px solid var(--coral); }
+
+.row button { flex: 1; }

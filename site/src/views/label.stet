@@ -1,4 +1,7 @@
 // The label for the picture in front of the visitor, and the best of the rest of her room.
+import icons { Icon }
+import ../desk
+import ../links
 import ../rules/address { Heading }
 import ../rules/guide { exhibit_at, place_in }
 import ../rules/hanging { picture_at }
@@ -6,6 +9,7 @@ import ../rules/level
 import ../rules/notation { place_name, write_spaced }
 import ../rules/picture { Picture }
 import ../visit
+import ./panel
 import ./print { Print }
 
 const shortlist_size = 5
@@ -36,6 +40,15 @@ pub view Label() {
   <Shortlist/>
   <h3>"Its only address"</h3>
   <p class="address">{write_spaced(visit.here)}</p>
+  <div class="row">
+    <button on.click={links.copy_link(visit.here)}><Icon name={icons.link}/>"Copy link"</button>
+    <button on.click={redraw(@exhibit.picture)}><Icon name={icons.pencil}/>"Redraw it"</button>
+  </div>
+}
+
+fn redraw(picture: Picture) {
+  desk.replace_with(picture)
+  panel.show(:desk)
 }
 
 view Neighbor(heading: Heading, own: Picture) {

@@ -1,0 +1,79 @@
+import test_tabs { css, wait }
+import ./helpers { open_museum, printed, shown_address }
+import ./rules/picture { Picture, square_count }
+import ./rules/postcards { Postcard }
+
+with test_tabs
+
+test "a copied link opens at the same picture" {
+  tab = open_museum()
+  tab.click("Take me anywhere")
+  tab.press("left")
+  tab.click("This picture")
+  tab.click("Copy link")
+  expect tab.address() == "/#{shown_address(tab)}"
+  link = tab.copied() else ""
+  expect link.starts_with("http") and link.ends_with(tab.address())
+  friend = open_museum(tab.address())
+  friend.click("This picture")
+  expect printed(friend, ".framed") == printed(tab, ".framed")
+}
+
+test "Back undoes a flight, and goes to the frame that it left from" {
+  tab = open_museum()
+  tab.set_reduced_motion(true)
+  tab.press("left")
+  tab.press("down")
+  tab.click("The heart")
+  tab.click("Fly me to it")
+  tab.back()
+  tab.click("This picture")
+  expect shown_address(tab).ends_with("E5C6G3")
+  tab.forward()
+  tab.click("This picture")
+  expect printed(tab, ".framed") == Postcard.heart.picture()
+}
+
+test "a broken link opens at the entrance, and says why" {
+  tab = open_museum("/#F6C3F6")
+  expect tab.is_visible("That link isn't the address of a picture.")
+  tab.click("This picture")
+  expect printed(tab, ".framed") == Postcard.cat.picture()
+}
+
+test "a typed address is refused until it's whole, and the first one is all black" {
+  tab = open_museum()
+  tab.type("Address", "a1 ".repeat(42))
+  tab.click("Go")
+  expect tab.has_text(css("form p"), "No picture has that address.")
+  tab.type("Address", "a1 ".repeat(43))
+  expect tab.count(css("form p")) == 0
+  tab.click("Go")
+  tab.click("This picture")
+  expect printed(tab, ".framed") == Picture { squares: [true; square_count] }
+  expect tab.texts(css(".outer-wall")) == ["Outer wall", "Outer wall"]
+  tab.press("escape")
+  tab.press_in(css("#halls"), "left")
+  expect tab.is_visible("That's the museum's outer wall. There are no more pictures.")
+}
+
+test "a picture can be taken to the desk, where it outlasts a reload" {
+  tab = open_museum()
+  tab.click("This picture")
+  tab.click("Redraw it")
+  tab.reload()
+  expect printed(tab, "#pad") == Postcard.cat.picture()
+}
+
+test "the address keeps up with a key that's held down, and that isn't taken for a link" {
+  tab = open_museum()
+  tab.resize(800, 300)
+  tab.key_down("right")
+  for _ in 0..127 { tab.key_repeat("right") }
+  tab.key_up("right")
+  expect tab.is_visible("Fly me to it")
+
+  // That's four wings along from E5, and so into the next quarter.
+  wait(3s)
+  expect tab.address().ends_with("D3A5C6H4")
+}
