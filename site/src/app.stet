@@ -1,8 +1,10 @@
+// The page: the halls, with a panel beside them.
 import widgets/shortcuts
 import widgets/toasts
 import ./commands
 import ./views/guide_bar { GuideBar }
 import ./views/halls { Halls }
+import ./views/masthead { Masthead }
 import ./views/panel { Panel }
 import ./views/signposts { Caption, ZoomBar }
 
@@ -10,11 +12,12 @@ view Page() {
   var listener = shortcuts.Listener()
 
   <main
-    class="museum dark"
+    class="museum"
     on.keydown={
       if @listener.press(event, commands.commands) is some(request) { commands.run(request) }
     }
   >
+    <Masthead/>
     <section class="halls">
       <div class="stage"><Halls/><Caption/><ZoomBar/></div>
       <GuideBar/>

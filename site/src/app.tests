@@ -1,4 +1,4 @@
-import test_tabs { wait }
+import test_tabs { css, wait }
 import ./helpers { open_museum, outlined_frames, picture_on_wall, prize_frames }
 import ./rules/postcards { Postcard }
 
@@ -41,4 +41,38 @@ test "the guide pins his rosette on the cat with the shortest nose, and G goes t
   tab.press("g")
   wait(1s)
   expect outlined_frames(tab) == ["F2"]
+}
+
+test "the leaflet opens, keeps the keys to itself, and closes" {
+  tab = open_museum()
+  tab.click("How it works")
+  expect tab.is_visible("See the guide's pick")
+  tab.press("left")
+  tab.click("Back to the halls")
+  expect tab.count(css("dialog")) == 0 and tab.address() == "/"
+}
+
+test "the arrow keys work the tabs and the zoom bar, and don't also walk" {
+  tab = open_museum()
+  tab.press_in("Front desk", "right")
+  expect tab.is_visible("Copy link")
+  tab.press_in("Zoom", "right")
+  expect tab.value("Zoom") == "2" and tab.address() == "/"
+}
+
+test "each tab fits a phone" {
+  tab = open_museum()
+  tab.resize(360, 740)
+  tab.click("Take me anywhere")
+  for name in ["Front desk", "This picture", "Directions"] {
+    tab.click(name)
+    expect not tab.overflows_horizontally(css("html"))
+  }
+}
+
+test "nothing that's done at random breaks the page" {
+  set_time_limit(120s)
+  tab = open_museum()
+  tab.resize(800, 500)
+  tab.run_random_steps(60)
 }

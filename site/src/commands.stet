@@ -6,7 +6,7 @@ import ./visit
 
 pub type Request = walk(Heading) | zoom(by: Int) | see_room | see_favorite | skip | undo | redo
 
-pub live commands: List<Command<Request>> = [
+pub const commands: List<Command<Request>> = [
   Command { id: Request.walk(:left), label: "Go left", keys: "left" },
   Command { id: Request.walk(:right), label: "Go right", keys: "right" },
   Command { id: Request.walk(:up), label: "Go up", keys: "up" },

@@ -1,6 +1,6 @@
 // The drawing at the front desk.
-import extra/undo
 import storage
+import extra/undo
 import ./rules/hanging { address_of, picture_at }
 import ./rules/notation
 import ./rules/picture { Picture }

@@ -94,7 +94,9 @@ view AddressForm() {
     />
     <button disabled={@typed.is_blank()}>"Go"</button>
     if @is_refused {
-      <p class="danger" role="alert">"No picture has that address. An address is {notation.pair_count} pairs of a letter and a digit, such as F6 C3."</p>
+      <p class="danger" role="alert">
+        "No picture has that address. An address is {notation.pair_count} pairs of a letter and a digit, such as F6 C3."
+      </p>
     }
   </form>
 }

@@ -12,3 +12,9 @@
 p { flex: 1; margin: 0; font: 1.02rem/1.25 var(--font-heading); }
 strong { color: #9dbaff; }
 button { flex: none; }
+
+@media (max-width: 66rem) {
+  .guide-bar { gap: 0.5rem; padding: 0 0.75rem; }
+  .guide-bar > :global(svg) { display: none; }
+  p { font-size: 0.85rem; line-height: 1.15; }
+}

@@ -55,7 +55,8 @@ fn animate(canvas: HTMLCanvasElement) {
       camera: visit.camera,
       cast: visit.cast,
       target: @target,
-      is_on_trip: visit.is_on_trip, warp: visit.warp,
+      is_on_trip: visit.is_on_trip,
+      warp: visit.warp,
       stage: visit.stage,
       pixel_ratio: window.device_pixel_ratio,
     })

@@ -35,3 +35,12 @@
 .shortlist [aria-current] :global(.print) { outline: 3px solid var(--coral); }
 
 .row button { flex: 1; }
+
+.address {
+  padding: 0.5rem 0.65rem;
+  border-radius: var(--radius);
+  background: var(--night);
+  font: 0.76rem/1.5 ui-monospace, monospace;
+  color: #ddd0ae;
+  user-select: all;
+}

@@ -16,12 +16,6 @@ pub fn show(chosen: Tab) { @tab = chosen }
 
 pub view Panel() {
   <aside class="panel">
-    <header>
-      <h1>"Museum of Every Picture"</h1>
-      <p class="hint">
-        "Every 16 × 16 picture in black and white already hangs here, including the one you're about to draw."
-      </p>
-    </header>
     <tabs.Tabs
       id="panel"
       aria-label="Panel"

@@ -50,6 +50,7 @@ pub view ZoomBar() {
       max={level.museum}
       value={Int(@at)}
       on.input={visit.zoom_to(value)}
+      on.keydown={if event.key.starts_with("Arrow") { event.stop_propagation() }}
     />
     <button
       class="ghost icon"
