@@ -1,5 +1,4 @@
 // Where the visitor is, what she can see, and how she gets about.
-import extra/gestures { Motion }
 import widgets/toasts
 import ./links
 import ./rules/address { Address, Heading }
@@ -8,10 +7,9 @@ import ./rules/level { Level }
 import ./space/camera { Camera }
 import ./space/cast { Cast }
 import ./space/flight { Flight }
-import ./space/point { Point, middle_of, next_place }
+import ./space/point { middle_of, next_place }
 import ./space/stage { Stage }
 
-const pin_reach = 40.0  // It's in pixels.
 const warp_fade_seconds = 0.25
 
 // The frame that she's looking at. It changes at once, and the camera and her figure catch up.
@@ -32,6 +30,7 @@ pub var warp = 0.0
 // nowhere.
 pub var is_on_trip = false
 
+// How far down a flight has come, on the way to its end.
 pub live lowest_level_reached = if @flight is some(flight) and not flight.is_descending() {
   level.museum
 } else {
@@ -45,6 +44,12 @@ pub live aimed_level = (@flight?.to else @camera).level()
 
 // The frame that's nearest the middle of the stage.
 pub live in_view = @camera.middle.address()
+
+// The level of the places that she can pick among.
+pub live part_shown = level.part_shown(@camera.level())
+
+pub live pin = @camera.pixel_of(middle_of(@here, level.frame), @stage)
+pub live is_off_stage = not @stage.has(@pin.0, @pin.1)
 
 pub fn go_to(address: Address, at: Level, haste: F64 = 1.0) {
   end_trip()
@@ -65,7 +70,7 @@ pub fn end_trip() {
   if @is_on_trip { land() }
 }
 
-fn stand_at(address: Address) {
+pub fn stand_at(address: Address) {
   @here = address
   links.note_stroll(address)
   @cast.move_to(address, @favorite.address)
@@ -81,9 +86,8 @@ pub fn walk(heading: Heading) {
 // It zooms on the visitor. If she has been left off the stage, she's brought to the middle first.
 pub fn zoom_to(at: Int) {
   target = Level.of(at) else return
-  (x, y) = visitors_pixel()
-  is_left_behind = @flight is none and not @stage.has(x, y)
-  hurry_to(if is_left_behind { @here.moved_into(part_shown(), @in_view) } else { @here }, target)
+  is_left_behind = @flight is none and @is_off_stage
+  hurry_to(if is_left_behind { @here.moved_into(@part_shown, @in_view) } else { @here }, target)
 }
 
 pub fn return_to_room() { hurry_to(@here, level.room) }
@@ -92,54 +96,10 @@ fn hurry_to(address: Address, at: Level) {
   go_to(address, at, haste: if (F64(at) - @camera.zoom).abs() > 3.0 { 4.0 } else { 1.3 })
 }
 
-fn part_shown() -> Level { level.part_shown(@camera.level()) }
-
-fn visitors_pixel() -> (F64, F64) { @camera.pixel_of(middle_of(@here, level.frame), @stage) }
-
-// Where a click on this pixel would take her. It's none outside the museum.
-pub fn target_at(x: F64, y: F64) -> Address? {
-  under = @camera.point_at(x, y, @stage).address()
-  if not @camera.rect_of(under, max(part_shown(), level.room), @stage).has(x, y) { return none }
-  @here.moved_into(part_shown(), under)
-}
-
-// A click goes into a district or a room, and up to a frame. A second click on that frame goes
-// closer, or steps back.
-pub fn click(x: F64, y: F64) {
-  if @is_on_trip { return }
-  target = target_at(x, y) else return
-  at = @camera.level()
-  if at > level.room {
-    go_to(target, part_shown())
-  } else if target == @here {
-    go_to(target, if at == level.room { level.frame } else { level.room })
-  } else {
-    go_to(target, at)
-  }
-}
-
-// Follows a drag, a pinch or the wheel.
-pub fn follow(motion: Motion) {
-  if @is_on_trip { return }
+// Puts the camera where a gesture has taken it.
+pub fn steer(steered: Camera) {
   @flight = none
-  (grip, x, y) = grip_of(motion)
-  @camera = @camera.holding(grip, x + motion.dx, y + motion.dy, motion.scale, @stage)
-
-  // Up close, she strolls along, so that the room on the stage is always the guide's.
-  if @camera.level() <= level.room and not @in_view.shares(@camera.level(), @here) {
-    stand_at(@in_view)
-  }
-}
-
-// The point that a gesture holds on to, and where that was. Near the visitor's pin it's the pin,
-// or else zooming in on her from far away would miss by light-years.
-fn grip_of(motion: Motion) -> (Point, F64, F64) {
-  (x, y) = (motion.x - motion.dx, motion.y - motion.dy)
-  (pin_x, pin_y) = visitors_pixel()
-  is_near_pin = @camera.level() > level.room and (pin_x - x).hypot(pin_y - y) < pin_reach
-  grip = if is_near_pin { middle_of(@here, level.frame) } else { @camera.point_at(x, y, @stage) }
-  (grip_x, grip_y) = @camera.pixel_of(grip, @stage)
-  (grip, grip_x, grip_y)
+  @camera = steered
 }
 
 // Goes to a frame, and comes near enough to see it.

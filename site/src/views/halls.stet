@@ -2,6 +2,7 @@
 import browser
 import extra/gestures
 import ../paint/scene { Painter, Scene }
+import ../pointing
 import ../rules/level
 import ../visit
 
@@ -11,7 +12,7 @@ var pointers = gestures.Pointers.new()
 var mouse: (F64, F64)? = none
 
 live target = if @mouse is some((x, y)) and not visit.is_moving {
-  visit.target_at(x, y)
+  pointing.target_at(x, y)
 } else {
   none
 }
@@ -26,7 +27,7 @@ pub view Halls() {
     on.mount={await animate(element)}
     on.pointerdown={if event.button == 0 { @pointers.press(event) }}
     on.pointermove={move_pointer(event)}
-    on.pointerup={if @pointers.lift(event) { visit.click(event.x, event.y) }}
+    on.pointerup={if @pointers.lift(event) { pointing.click(event.x, event.y) }}
     on.pointercancel={@pointers.cancel(event)}
     on.pointerleave={@mouse = none}
     on.wheel.prevent={turn_wheel(event)}
@@ -34,7 +35,7 @@ pub view Halls() {
 }
 
 fn move_pointer(event: PointerEvent) {
-  if @pointers.move(event) is some(motion) { visit.follow(motion) }
+  if @pointers.move(event) is some(motion) { pointing.follow(motion) }
   @mouse = if event.touch or @pointers.count() > 0 { none } else { (event.x, event.y) }
 }
 
@@ -42,7 +43,7 @@ fn move_pointer(event: PointerEvent) {
 fn turn_wheel(event: PointerEvent) {
   var motion = gestures.wheel(event, always_zooms: true)
   if visit.camera.level() > level.wing + 1 { motion.scale = motion.scale.powi(3) }
-  visit.follow(motion)
+  pointing.follow(motion)
 }
 
 fn animate(canvas: HTMLCanvasElement) {

@@ -93,3 +93,30 @@ test "a pinch zooms, and one that's interrupted leaves no finger down" {
   click_at(tab, frame_pixel(canvas_of(tab), "C1"))
   expect outlined_frames(tab) == ["C1"]
 }
+
+test "zooming in after dragging the map goes to what's in the middle, and not back to the visitor" {
+  tab = open_museum()
+  tab.set_reduced_motion(true)
+  tab.type("Zoom", "3")
+  drag(tab, 800.0, 100.0)
+  tab.click("Zoom in")
+  tab.click("Zoom out")
+  expect caption(tab)[0] == "Wing F5"
+}
+
+// The cat is at its room's right end, so here the middle of the stage is in another room.
+test "pinching in on the visitor at the side of the stage leaves her where she is" {
+  tab = open_museum()
+  tab.set_reduced_motion(true)
+  tab.type("Zoom", "2")
+  drag(tab, 400.0, 180.0)
+  drag(tab, 700.0, 400.0)
+  tab.finger_down(css("#halls"), 120.0, 330.0, finger: 1)
+  tab.finger_down(css("#halls"), 160.0, 330.0, finger: 2)
+  for spread in 25..=80 by 5 {
+    tab.finger_move(css("#halls"), 140.0 - F64(spread), 330.0, finger: 1)
+    tab.finger_move(css("#halls"), 140.0 + F64(spread), 330.0, finger: 2)
+  }
+
+  expect caption(tab)[0] == "Room D" and tab.address() == "/"
+}
