@@ -36,7 +36,7 @@
 
 .panel { grid-area: panel; display: grid; grid-template-rows: auto minmax(0, 1fr); }
 .panel [role="tablist"] { margin: 0 1.25rem; }
-.panel p { margin: 0; }
+:where(.panel) p { margin: 0; }
 
 .panel h3 {
   margin: 0.2rem 0 -0.3rem;

@@ -2,6 +2,7 @@
 import widgets/shortcuts { Command }
 import ./desk
 import ./rules/address { Heading }
+import ./views/panel
 import ./visit
 
 pub type Request = walk(Heading) | zoom(by: Int) | see_room | see_favorite | skip | undo | redo
@@ -27,7 +28,13 @@ pub fn run(request: Request) {
     :see_room => visit.return_to_room()
     :see_favorite => visit.see_favorite()
     :skip => visit.end_trip()
-    :undo => desk.undo_change()
-    :redo => desk.redo_change()
+    :undo => at_desk(() => desk.undo_change())
+    :redo => at_desk(() => desk.redo_change())
   }
+}
+
+// The drawing isn't changed out of sight.
+fn at_desk(change: fn()) {
+  panel.show(:desk)
+  change()
 }

@@ -3,7 +3,7 @@
 import browser
 import math { tau }
 import ../rules/level { Level }
-import ./pen { Pen, block, polygon }
+import ./pen { Pen, block }
 import ./sheets { plot_side }
 
 pub const district_side = 8.0 * F64(plot_side)
@@ -65,10 +65,8 @@ fn add_star(path: Path2D, x: F64, y: F64, points: Int, notch_radius: F64) {
 // The hue changes with each level, so that a zoom doesn't seem to stand still.
 const hues = [280, 340, 30, 170, 14, 205, 245]
 
-pub fn hue_of(at: Level) -> Int { hues[at % hues.size] }
-
 pub fn paint_district(pen: Pen, mounts: Mounts, at: Level, signs: OffscreenCanvas?) {
-  hue = hue_of(at)
+  hue = hues[at % hues.size]
   block(pen, "hsl({hue} 30% 13%)", 0.0, 0.0, district_side, district_side)
   for tint, path in mounts.paths[Int(mount_for(at - 1))] {
     pen.fill_style = "hsl({hue + 10 * (tint - 1)} 42% {40 + 7 * tint}%)"
@@ -76,36 +74,4 @@ pub fn paint_district(pen: Pen, mounts: Mounts, at: Level, signs: OffscreenCanva
   }
 
   if signs is some(sheet) { pen.draw_image(sheet, 0, 0) }
-}
-
-// The roof and the steps of the whole museum, which are outside its walls.
-pub fn paint_facade(pen: Pen) {
-  stone = "#cdbf9f"
-  middle = district_side / 2.0
-  polygon(pen, stone, [(-20.0, -12.0), (middle, -38.0), (district_side + 20.0, -12.0)])
-  polygon(pen, "#8f8268", [(10.0, -15.0), (middle, -33.5), (district_side - 10.0, -15.0)])
-  block(pen, stone, -16.0, -11.0, district_side + 32.0, 10.0)
-  for left in [-13.0, district_side + 3.0] {
-    block(pen, stone, left, 0.0, 10.0, district_side)
-    for flute in 0..3 {
-      block(pen, "#a89a7c", left + 1.8 + 2.7 * F64(flute), 2.0, 1.0, district_side - 4.0)
-    }
-  }
-
-  for step in 0..3 {
-    reach = 16.0 + 6.0 * F64(step)
-    block(
-      pen,
-      stone,
-      -reach,
-      district_side + 1.0 + 4.0 * F64(step),
-      district_side + 2.0 * reach,
-      3.3,
-    )
-  }
-
-  pen.fill_style = "#3a3020"
-  pen.font = "bold 7px Georgia, serif"
-  pen.text_align = :center
-  pen.fill_text("M U S E U M   O F   E V E R Y   P I C T U R E", middle, -3.5, district_side)
 }

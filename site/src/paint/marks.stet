@@ -2,9 +2,10 @@
 // left.
 import browser
 import math { tau }
-import ../rules/address { Address, Heading }
+import ../rules/address { Address, Heading, spots }
 import ../rules/hanging { picture_at }
 import ../rules/level
+import ../rules/notation { column_letter }
 import ../rules/picture { side }
 import ../space/plan
 import ./pen { Pen, coral, disc, gold, polygon }
@@ -31,6 +32,18 @@ fn ring_difference(pen: Pen, here: Address, next: Address) {
     pen.begin_path()
     pen.round_rect(x + F64(square % side) - 9.0, y + F64(square / side) - 9.0, 3.0, 3.0, 0.3)
     pen.stroke()
+  }
+}
+
+// The columns' letters go on the paneling, and the rows' numbers on the wall, as on a chessboard.
+pub fn paint_lettering(pen: Pen) {
+  pen.font = "3.6px Georgia, serif"
+  pen.text_align = :center
+  pen.fill_style = "#e8d3a2"
+  for spot in spots(level.frame) {
+    (x, y) = plan.frame_middle(spot)
+    if spot.row == 0 { pen.fill_text(column_letter(spot.column), x, 104.0) }
+    if spot.column == 0 { pen.fill_text("{spot.row + 1}", x - 14.0, y + 1.2) }
   }
 }
 

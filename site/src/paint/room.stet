@@ -1,6 +1,6 @@
 // One room, seen as in a doll's house. It's painted in the plan's units, from its top left.
 import browser
-import ../rules/address { spots }
+import ../rules/address { Spot, spots }
 import ../rules/level
 import ../space/plan { room_width }
 import ./pen { Pen, block, disc, line, oval, polygon }
@@ -108,8 +108,9 @@ fn paint_woodwork(pen: Pen) {
     (wall_left, wall_top),
   ])
   block(pen, "#6d4b36", wall_left, rail - 0.5, wall_right - wall_left, 1.0)
-  for panel in 0..10 {
-    block(pen, "#3c281e", wall_left + 2.0 + 22.0 * F64(panel), rail + 2.0, 18.0, 4.5)
+  for column in 0..8 {
+    (x, _) = plan.frame_middle(Spot { column, row: 0 })
+    block(pen, "#3c281e", x - 10.0, rail + 1.8, 20.0, 5.0)
   }
 
   for board in 1..20 {
@@ -146,7 +147,7 @@ fn paint_bench(pen: Pen, x: F64) {
   oval(pen, "rgb(0 0 0 / 0.22)", x, 114.5, 17.0, 1.5)
   block(pen, "#2e1f18", x - 13.0, 109.0, 1.5, 5.5)
   block(pen, "#2e1f18", x + 11.5, 109.0, 1.5, 5.5)
-  line(pen, "#23505a", 3.2, [(x - 14.0, 108.5), (x + 14.0, 108.5)])
+  line(pen, "#23505a", 3.2, [(x - 14.0, 109.0), (x + 14.0, 109.0)])
 }
 
 fn paint_palm(pen: Pen, x: F64) {

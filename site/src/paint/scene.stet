@@ -8,13 +8,14 @@ import ../space/cast { Cast }
 import ../space/plan
 import ../space/point { middle_of }
 import ../space/stage { Stage }
-import ./district { Mounts, district_side, paint_district, paint_facade }
-import ./marks { mark_visitors_frame, paint_rosette }
-import ./pen { Pen, block, night, ramp, seed_of, within }
+import ./district { Mounts, district_side, paint_district }
+import ./marks { mark_visitors_frame, paint_lettering, paint_rosette }
+import ./outside { paint_outside }
+import ./pen { Pen, block, coral, night, ramp, seed_of, within }
 import ./people { paint_guide, paint_passers_by, paint_visitor }
 import ./room { Fittings, paint_room }
 import ./sheets { Sheets }
-import ./tags { paint_pin, paint_target }
+import ./tags { paint_outline, paint_pin, paint_target }
 import ./warp { paint_warp }
 
 // Everything that the picture depends on, so it needs painting only when this changes. `target` is
@@ -88,8 +89,8 @@ fn Painter.paint_signs(edit self, district: Sight, at: Level, scene: Scene) {
   signs = @sheets.get(district.address, at)
   smooth_if_small(@pen, district.rect.width / district_side, scene)
   within(@pen, district.rect, district_side, () => {
+    if at == level.museum { paint_outside(@pen) }
     paint_district(@pen, @mounts, at, signs)
-    if at == level.museum { paint_facade(@pen) }
   })
 }
 
@@ -152,6 +153,7 @@ fn paint_cast(pen: Pen, scene: Scene) {
   if not room.is_on(scene.stage) { return }
   (x, y) = plan.frame_middle(cast.favorite.spot(level.frame))
   within(pen, room, plan.room_width, () => {
+    paint_lettering(pen)
     mark_visitors_frame(pen, cast.here)
     paint_rosette(pen, x + 11.0, y + 1.0)
     paint_guide(pen, cast.guide, (x + 11.5, y + 5.0))
@@ -166,6 +168,7 @@ fn paint_tags(pen: Pen, scene: Scene) {
   }
 
   (x, y) = scene.camera.pixel_of(middle_of(scene.cast.here, level.frame), scene.stage)
-  label = if scene.is_on_trip { "We're going here" } else { "You are here" }
-  if scene.camera.zoom > 1.8 and scene.stage.has(x, y) { paint_pin(pen, label, x, y) }
+  if scene.camera.zoom < 1.8 or not scene.stage.has(x, y) { return }
+  paint_outline(pen, coral, scene.camera.rect_of(scene.cast.here, part, scene.stage))
+  paint_pin(pen, if scene.is_on_trip { "We're going here" } else { "You are here" }, x, y)
 }

@@ -15,10 +15,14 @@ pub fn paint_pin(pen: Pen, label: Str, x: F64, y: F64) {
 
 // Outlines and names the place that a click would go to.
 pub fn paint_target(pen: Pen, rect: Rect, name: Str) {
-  pen.stroke_style = "#faf6ec"
+  paint_outline(pen, "#faf6ec", rect)
+  paint_tag(pen, name, "#faf6ec", rect.middle().0, rect.y + rect.height + 12.0)
+}
+
+pub fn paint_outline(pen: Pen, color: Str, rect: Rect) {
+  pen.stroke_style = color
   pen.line_width = 2
   pen.stroke_rect(rect.x, rect.y, rect.width, rect.height)
-  paint_tag(pen, name, "#faf6ec", rect.middle().0, rect.y + rect.height + 12.0)
 }
 
 fn paint_tag(pen: Pen, text: Str, color: Str, x: F64, y: F64) {

@@ -124,7 +124,9 @@ pub fn write_spaced(address: Address) -> Text {
 pub fn place_name(address: Address, at: Level) -> Text {
   if at == level.museum { return "The whole museum" }
   spot = address.spot(at)
-  letter = if level.columns(at) > 1 { "{Char(u8(first_letter + spot.column))}" } else { "" }
+  letter = if level.columns(at) > 1 { column_letter(spot.column) } else { "" }
   number = if level.rows(at) > 1 { "{spot.row + 1}" } else { "" }
   "{level.name(at)} {letter}{number}"
 }
+
+pub fn column_letter(digit: Digit) -> Text { "{Char(u8(first_letter + digit))}" }

@@ -44,7 +44,7 @@ fn Stage.scale_for(self, at: Level) -> F64 {
     0 => (@short_side() / 36.0).floor()
     1 => min(max(@width / 226.0, 3.0), @height / 132.0).floor()
     2 => min(@width / 1090.0, @height / 400.0)
-    44 => @short_side() / (1.5 * plan.width_of(at))
+    44 => @short_side() / (1.6 * plan.width_of(at))
     else => @short_side() / (1.22 * plan.width_of(at))
   }
 }

@@ -18,6 +18,7 @@ test "a stroke draws, one from a black square rubs out, and each is one step to 
   expect black_squares(tab) == [18, 19, 20]
   tab.click("Undo")
   expect black_squares(tab) == [18, 19, 20, 21, 22]
+  tab.click("This picture")
   tab.press("ctrl+z")
   expect black_squares(tab) == [] and tab.is_disabled("Undo")
   tab.click("Redo")

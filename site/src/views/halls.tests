@@ -35,8 +35,8 @@ test "a click on a sign goes into that district, and one outside the museum does
   click_at(tab, (20.0, canvas.height / 2.0))
   expect caption(tab)[0] == "The whole museum"
 
-  // The museum's side is two thirds of the canvas's height, so each annex is a twelfth.
-  plot = canvas.height / 12.0
+  // The canvas is 1.6 times as high as the museum, which has eight annexes to a side.
+  plot = canvas.height / 1.6 / 8.0
   click_at(tab, (canvas.width / 2.0 - 2.5 * plot, canvas.height / 2.0 + 1.5 * plot))
   expect caption(tab)[0] == "Annex B3"
 }

@@ -26,6 +26,10 @@ fn likeness_in(at: Level) -> Text {
   if at == level.frame { return "It hangs here and nowhere else." }
   if at == level.museum { return "Every picture is in here, exactly once." }
   likeness = "They're alike in all but {level.loose_squares(at)} squares."
+  if at == level.room {
+    return "{likeness} Click a frame, walk with the arrow keys, or scroll to zoom out."
+  }
+
   if at <= level.wing { return likeness }
   "{likeness} Each {level.name(at - 1).lower_ascii()}'s sign is gray where its own pictures vary."
 }

@@ -5,8 +5,8 @@ with test_tabs
 
 test "each zoom out names the next level, and says how large it is" {
   tab = open_museum()
-  expect caption(tab)
-    == ["Room C", "32 pictures, 16 meters across", "They're alike in all but 5 squares."]
+  expect caption(tab)[..2] == ["Room C", "32 pictures, 16 meters across"]
+  expect caption(tab)[2].starts_with("They're alike in all but 5 squares. Click a frame")
   tab.click("Zoom out")
   wait(2s)
   expect caption(tab)[..2] == ["Floor 6", "128 pictures, 64 meters across"]
