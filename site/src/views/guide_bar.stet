@@ -30,7 +30,13 @@ fn remark(ranking: [Exhibit], is_in_front: Bool) -> Text {
   subject = if is_in_front { "The one in front of you, {frame}," } else { frame }
   symmetry = "{order.symmetry_percent().to_fixed(1)}% symmetric"
   smoothness = "{order.smoothness_percent().to_fixed(1)}% smooth"
-  ties = ranking.count(other => other.order.score() == order.score()) - 1
-  aside = if ties > 0 { " It ties with {ties.with_noun("other", "others")}." } else { "" }
-  "“{subject} is the most orderly in your room: {symmetry} and {smoothness}.{aside}”"
+  "“{subject} is the most orderly in your room: {symmetry} and {smoothness}.{aside_on_ties(ranking)}”"
+}
+
+fn aside_on_ties(ranking: [Exhibit]) -> Text {
+  match ranking.count(other => other.order.score() == ranking[0].order.score()) {
+    1 => ""
+    2 => " It ties with {place_name(ranking[1].address, level.frame)}."
+    count => " It ties with {count - 1} others."
+  }
 }

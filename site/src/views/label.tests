@@ -39,3 +39,14 @@ test "the label and the guide give the cat's scores" {
   expect tab.has_text(css(".guide-bar p"), "The one in front of you, Frame F2, is")
   expect tab.texts(css(".scores dd")) == ["80.5%", "64.2%", "No. 1 of 32"]
 }
+
+test "the guide owns up to a tie, and the tied picture is also No. 1" {
+  tab = open_museum()
+  tab.set_reduced_motion(true)
+  tab.click("The teacup")
+  tab.click("Fly me to it")
+  tab.click("This picture")
+  expect tab.has_text(css(".guide-bar p"), "Frame H4 is the most orderly")
+  expect tab.has_text(css(".guide-bar p"), "It ties with Frame F2.")
+  expect tab.texts(css(".scores dd"))[2] == "No. 1 of 32"
+}
