@@ -31,11 +31,7 @@ proof fn a_carry_adds_one(before: [Bool], after: [Bool], at: Int) {
   require carries_to(before, after, at)
   claim value(after) == value(before) + 1
 
-  if at > 0 {
-    a_carry_adds_one(before[1..], after[1..], at - 1)
-  } else {
-    prove before[1..] == after[1..]
-  }
+  if at > 0 { a_carry_adds_one(before[1..], after[1..], at - 1) }
 }
 
 proof fn values_are_unique(a: [Bool], b: [Bool]) {
@@ -105,6 +101,8 @@ pub fn Count.from_gray(code: [Bool]) -> Count {
 
   var count = Count {}, above = false
   for index in reverse 0..bit_count {
+    // Each bit of the count is set by the one above it, and those that are done give the right
+    // code.
     invariant above == (index < bit_count and count.bits[index])
     invariant every done in index..bit_count { count.gray_bit(done) == code[done] }
 

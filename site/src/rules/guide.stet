@@ -36,7 +36,6 @@ pub fn ranking(here: Address) -> List<Exhibit> {
     if address.shares(level.room, here) { exhibits.has(exhibit_at(address)) }
   } by {
     every_frame_has_a_number(here, address)
-    prove exhibits[number_of(address)] == exhibit_at(address)
   }
 
   exhibits.sort_by(exhibit => -exhibit.order.score())

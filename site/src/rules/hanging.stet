@@ -77,9 +77,7 @@ pub proof fn no_picture_hangs_twice(a: Address, b: Address) {
   claim a == b
 
   ranks_and_squares_pair_off()
-  prove every rank in 0..square_count { is_black(a, rank) == is_black(b, rank) } by {
-    prove picture_at(a).squares[square_of_rank[rank]] == picture_at(b).squares[square_of_rank[rank]]
-  }
+  prove every rank in 0..square_count { is_black(a, rank) == is_black(b, rank) }
 
   prove every i in 0..bit_count { a.across.gray_bit(i) == b.across.gray_bit(i) } by {
     prove is_black(a, 2 * i) == is_black(b, 2 * i)

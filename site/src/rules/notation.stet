@@ -43,8 +43,6 @@ pub fn write(address: Address) -> Text {
 
   var text = ""
   for pair in 0..pair_count {
-    invariant text.size == 2 * pair and spells_pairs(text, address, pair)
-
     text.push(u8(first_letter + column(address, pair)))
     text.push(u8(first_number + row(address, pair)))
   }
