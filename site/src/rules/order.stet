@@ -5,9 +5,11 @@ const half = side / 2
 const mirror_pairs = 2 * side * half
 const touching_pairs = 2 * side * (side - 1)
 
+type Pairs = Int where 0 <= it <= touching_pairs
+
 // Each is a number of pairs of squares that have the same color. Symmetry counts the pairs that
 // meet when the picture is folded in half, either way, and smoothness the pairs that share an edge.
-pub data Order { symmetry: Int, smoothness: Int }
+pub data Order { symmetry: Pairs, smoothness: Pairs }
 
 pub fn order_of(picture: Picture) -> Order {
   Order {
