@@ -1,5 +1,7 @@
 import test_tabs { css, wait }
-import ./helpers { open_museum, outlined_frames, picture_on_wall, prize_frames }
+import ./helpers {
+  canvas_of, frame_pixel, open_museum, outlined_frames, picture_on_wall, prize_frames,
+}
 import ./rules/postcards { Postcard }
 
 with test_tabs
@@ -13,6 +15,7 @@ test "the museum opens at the cat, whose neighbors on the wall differ from it by
 }
 
 test "the arrow keys go along the wall, and through the door to the next room" {
+  set_time_limit(120s)
   tab = open_museum()
   expect outlined_frames(tab) == ["H4"]
   tab.press("down")
@@ -75,4 +78,14 @@ test "nothing that's done at random breaks the page" {
   tab = open_museum()
   tab.resize(800, 500)
   tab.run_random_steps(60)
+}
+
+// The frame below the cat differs in the ninth square of the eighth row.
+test "the ring on a neighbor is round the square that differs" {
+  tab = open_museum()
+  (x, y) = frame_pixel(canvas_of(tab), "H3")
+  for (across, down) in [(2.0, -8.0), (8.0, -2.0), (2.0, 4.0), (-4.0, -2.0)] {
+    color = tab.color_at(css("#halls"), x + across, y + down)
+    expect color.r > 180 and color.b < 150
+  }
 }

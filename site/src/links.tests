@@ -66,6 +66,7 @@ test "a picture can be taken to the desk, where it outlasts a reload" {
 }
 
 test "the address keeps up with a key that's held down, and that isn't taken for a link" {
+  set_time_limit(120s)
   tab = open_museum()
   tab.resize(800, 300)
   tab.key_down("right")

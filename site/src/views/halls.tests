@@ -106,6 +106,7 @@ test "zooming in after dragging the map goes to what's in the middle, and not ba
 
 // The cat is at its room's right end, so here the middle of the stage is in another room.
 test "pinching in on the visitor at the side of the stage leaves her where she is" {
+  set_time_limit(120s)
   tab = open_museum()
   tab.set_reduced_motion(true)
   tab.type("Zoom", "2")

@@ -50,3 +50,14 @@ test "the guide owns up to a tie, and the tied picture is also No. 1" {
   expect tab.has_text(css(".guide-bar p"), "It ties with Frame F2.")
   expect tab.texts(css(".scores dd"))[2] == "No. 1 of 32"
 }
+
+test "each of the top five shows the picture that it goes to" {
+  tab = open_museum()
+  tab.click("This picture")
+  for place in 1..=5 {
+    entry = ".shortlist li:nth-child({place})"
+    listed = printed(tab, entry)
+    tab.click(css("{entry} button"))
+    expect printed(tab, ".framed") == listed
+  }
+}

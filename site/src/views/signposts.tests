@@ -29,3 +29,15 @@ test "the zoom goes from one frame to the whole museum, and no further" {
   expect caption(tab)[..2] == ["Frame H4", "1 picture, 1 meter across"]
   expect tab.is_disabled("Zoom in")
 }
+
+test "further out, an arrow key goes by whole rooms, and then by whole wings" {
+  tab = open_museum()
+  tab.set_reduced_motion(true)
+  tab.press("-")
+  tab.press("up")
+  expect caption(tab)[0] == "Floor 7" and tab.address().ends_with("E5C7H4")
+  tab.press("-")
+  tab.press("-")
+  tab.press("left")
+  expect tab.address().ends_with("D5C7H4")
+}
