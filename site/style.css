@@ -66,3 +66,7 @@
   .toasts { --toasts-inset: auto 1rem 1rem auto; }
   .panel { box-sizing: border-box; width: min(100%, 23rem); margin-inline: auto; }
 }
+
+@media (max-height: 34rem) {
+  .masthead p { display: none; }
+}

@@ -73,6 +73,13 @@ test "each tab fits a phone" {
   }
 }
 
+test "the whole pad is in sight on a phone that's on its side" {
+  tab = open_museum()
+  tab.resize(844, 390)
+  pad = tab.bounding_box(css("#pad"))
+  expect pad.y + pad.height <= 390.0
+}
+
 test "nothing that's done at random breaks the page" {
   set_time_limit(120s)
   tab = open_museum()

@@ -31,6 +31,7 @@
 .shortlist { display: flex; justify-content: space-between; margin: 0; padding: 0; list-style: none; }
 .shortlist li { margin: 0; }
 .shortlist button { display: grid; gap: 0.2rem; width: 48px; padding: 0; border-radius: 0; font-size: 0.75rem; text-align: center; }
+.shortlist :global(.print) { outline: 1px solid #7a5a24; }
 .shortlist button:hover :global(.print) { outline: 2px solid var(--gold); }
 .shortlist [aria-current] :global(.print) { outline: 3px solid var(--coral); }
 

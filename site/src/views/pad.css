@@ -1,6 +1,7 @@
 svg {
   display: block;
-  width: 100%;
+  width: min(100%, 55dvh);
+  margin-inline: auto;
   height: auto;
   background: var(--paper);
   cursor: crosshair;
