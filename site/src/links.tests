@@ -1,5 +1,5 @@
 import test_tabs { css, wait }
-import ./helpers { open_museum, printed, shown_address }
+import ./helpers { open_museum, picture_on_wall, printed, shown_address }
 import ./rules/picture { Picture, square_count }
 import ./rules/postcards { Postcard }
 
@@ -17,6 +17,14 @@ test "a copied link opens at the same picture" {
   friend = open_museum(tab.address())
   friend.click("This picture")
   expect printed(friend, ".framed") == printed(tab, ".framed")
+}
+
+// This address was worked out from README.md, apart from the page's code, and must never change.
+test "a link that was shared long ago still opens at its picture" {
+  tab = open_museum(
+    "/#E2E7F1A3C8D2F1C1A6E7B5C1E2E7H3B4A6A3H3B4A6E7A6E7E2E7E2E7A6C1H3A3A6E7F1A3E2D2E2A3E2C7A3"
+  )
+  expect picture_on_wall(tab, "A3") == Picture.from((x, _) => x % 2 == 1)
 }
 
 test "Back undoes a flight, and goes to the frame that it left from" {

@@ -36,6 +36,24 @@ proof fn ranks_and_squares_pair_off() {
   claim every rank in 0..square_count { rank_of_square[square_of_rank[rank]] == rank }
 }
 
+// Whether `a` is nearer the middle than `b`, or is as near and comes first as a page is read.
+spec fn comes_before(a: Square, b: Square) -> Bool {
+  remoteness(a) < remoteness(b) or (remoteness(a) == remoteness(b) and a < b)
+}
+
+// It grows as the square of the distance from the middle, which is at column and row 7½.
+spec fn remoteness(square: Square) -> Int {
+  (column, row) = (square % 16, square / 16)
+  column * (column - 15) + row * (row - 15)
+}
+
+// Only one order of the squares is like this. Links that people have shared depend on it.
+pub proof fn ranks_go_from_the_middle_outward() {
+  claim every rank in 1..square_count {
+    comes_before(square_of_rank[rank - 1], square_of_rank[rank])
+  }
+}
+
 // A set bit is white. That puts drawings, which are mostly white, well inside the museum, and
 // leaves its first corner to the picture that's all black.
 fn is_black(address: Address, rank: Rank) -> Bool {

@@ -1,6 +1,6 @@
 // An address as it's written down. It has a letter and a digit for each level, like a square on a
 // chessboard, from the annex down to the frame. A room's letter and its floor's digit share a pair.
-import ./address { Address }
+import ./address { Address, Spot }
 import ./count { Count, Digit, bit_count }
 import ./level { Level }
 
@@ -92,6 +92,25 @@ fn with_symbol(count: Count, low: Int, high: Int, digit: Int) -> Count? {
 
   if digit < 0 or digit >= (if high - low == 2 { 4 } else { 8 }) { return none }
   count.with_digit(low, high, digit)
+}
+
+// The pairs are the spots of the places that the address is in, as the doors and directions name
+// them.
+pub proof fn an_address_is_written_as_its_places(address: Address, district: Level) {
+  require level.wing <= district < level.museum
+  claim has_pair(write(address), 43 - district, address.spot(district))
+  claim has_pair(write(address), 41, Spot {
+    column: address.spot(level.room).column,
+    row: address.spot(level.floor).row,
+  })
+
+  claim has_pair(write(address), 42, address.spot(level.frame))
+}
+
+spec fn has_pair(text: [u8], pair: Int, spot: Spot) -> Bool {
+  0 <= pair < text.size / 2
+    and text[2 * pair] == 'A' + spot.column
+    and text[2 * pair + 1] == '1' + spot.row
 }
 
 pub proof fn an_address_reads_back(address: Address) { claim read(write(address)) == some(address) }
