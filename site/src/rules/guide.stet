@@ -2,7 +2,7 @@
 import ./address { Address, Spot }
 import ./hanging { picture_at }
 import ./level
-import ./order { Order, order_of }
+import ./order { Order, order_of, smoothness_of, symmetry_of }
 import ./picture { Picture }
 
 pub const frames_in_a_room = 32
@@ -27,8 +27,19 @@ pub fn ranking(here: Address) -> List<Exhibit> {
     if address.shares(level.room, here) { result.has(exhibit_at(address)) }
   }
 
+  // Each is judged by the picture that really hangs there.
+  claim every exhibit in result { exhibit == exhibit_at(exhibit.address) }
+
   claim every later in 0..result.size {
     every earlier in 0..later { result[earlier].order.score() >= result[later].order.score() }
+  }
+
+  claim every later in 0..result.size {
+    every earlier in 0..later {
+      if result[earlier].order.score() == result[later].order.score() {
+        number_of(result[earlier].address) < number_of(result[later].address)
+      }
+    }
   }
 
   var exhibits = List.filled_by(frames_in_a_room, i => exhibit_at(frame_in_room(here, i)))
@@ -48,10 +59,25 @@ pub proof fn nothing_in_the_room_beats_the_first(here: Address, other: Address) 
   claim ranking(here)[0].order.score() >= order_of(picture_at(other)).score()
 }
 
+// A picture that's better in one way, and no worse in the other, is never ranked behind.
+pub proof fn more_order_never_ranks_lower(here: Address, earlier: Int, later: Int) {
+  require 0 <= earlier < later < frames_in_a_room
+  claim not outdoes(
+    picture_at(ranking(here)[later].address),
+    picture_at(ranking(here)[earlier].address),
+  )
+}
+
+spec fn outdoes(a: Picture, b: Picture) -> Bool {
+  symmetry_of(a) >= symmetry_of(b)
+    and smoothness_of(a) >= smoothness_of(b)
+    and (symmetry_of(a) > symmetry_of(b) or smoothness_of(a) > smoothness_of(b))
+}
+
 // Frames are numbered as a page is read.
 fn frame_in_room(here: Address, number: Int) -> Address {
   require 0 <= number < frames_in_a_room
-  claim result.shares(level.room, here)
+  claim result.shares(level.room, here) and number_of(result) == number
 
   here.with_spot(level.frame, Spot { column: number % 8, row: 3 - number / 8 })
 }
@@ -69,5 +95,7 @@ proof fn every_frame_has_a_number(here: Address, address: Address) {
 
 // A picture's place in a ranking, counted from 1. Pictures that tie share a place.
 pub fn place_in(ranking: [Exhibit], order: Order) -> Int {
+  claim (result == 1) == every other in ranking { other.order.score() <= order.score() }
+
   1 + ranking.count(other => other.order.score() > order.score())
 }

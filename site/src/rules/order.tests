@@ -32,3 +32,17 @@ test "turning a picture, or swapping its colors, leaves its order as it was" (pi
   expect order_where((x, y) => picture.is_black(y, 15 - x)) == order_of(picture)
   expect order_where((x, y) => not picture.is_black(x, y)) == order_of(picture)
 }
+
+test "the percent that's shown is the score, scaled to 100" {
+  for symmetry in 0..=256 {
+    for smoothness in 0..=480 {
+      order = Order { symmetry, smoothness }
+      expect order.percent().is_near(100.0 * F64(order.score()) / (2.0 * 256.0 * 480.0), 1.0e-9)
+    }
+  }
+}
+
+test "each measure is shown as a share of its own pairs" {
+  order = Order { symmetry: 64, smoothness: 360 }
+  expect order.symmetry_percent() == 25.0 and order.smoothness_percent() == 75.0
+}
