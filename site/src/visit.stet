@@ -7,7 +7,7 @@ import ./rules/level { Level }
 import ./space/camera { Camera }
 import ./space/cast { Cast }
 import ./space/flight { Flight }
-import ./space/point { middle_of, next_place }
+import ./space/point { middle_of }
 import ./space/stage { Stage }
 
 const warp_fade_seconds = 0.25
@@ -78,7 +78,7 @@ pub fn stand_at(address: Address) {
 
 // She goes by frames in a room, and by larger steps when more of the museum is showing.
 pub fn walk(heading: Heading) {
-  next = next_place(@here, level.part_shown(@aimed_level), heading)
+  next = @here.next_place(level.part_shown(@aimed_level), heading)
     else return toasts.show("That's the museum's outer wall. There are no more pictures.")
   go_to(next, @aimed_level)
 }

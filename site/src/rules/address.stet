@@ -1,11 +1,16 @@
 // The museum is one great wall, 2¹²⁸ frames wide and 2¹²⁸ high, which is divided into rooms. An
 // address counts frames from its bottom left corner.
 import ./count { Count, Digit, value }
-import ./level { Level, bits_across, bits_up }
+import ./level { Level, bits_across, bits_up, frames_high, frames_wide }
 
 pub data Address { across: Count = Count {}, up: Count = Count {} }
 
-pub type Heading = left | right | up | down
+pub table Heading | across: Int | upward: Int {
+  left            | -1          | 0
+  right           | 1           | 0
+  up              | 0           | 1
+  down            | 0           | -1
+}
 
 // Whether `to` is the very next frame after `from`, in that direction. A doorway or a ceiling may
 // be between them.
@@ -24,17 +29,66 @@ pub spec fn is_next_to(from: Address, heading: Heading, to: Address) -> Bool {
 pub fn Address.step(self, heading: Heading) -> Address? {
   claim if result is some(next) { is_next_to(self, heading, next) }
   claim (result is none) == match heading {
-    :left => @across.is_first()
-    :right => @across.is_last()
-    :up => @up.is_last()
-    :down => @up.is_first()
+    :left => @across.is_first(0)
+    :right => @across.is_last(0)
+    :up => @up.is_last(0)
+    :down => @up.is_first(0)
+  }
+
+  @next_place(level.frame, heading)
+}
+
+// How many places of this level are to the left of this address's own, and how many are below it.
+pub spec fn Address.places_across(self, at: Level) -> Int { @across.blocks(bits_across(at)) }
+pub spec fn Address.places_up(self, at: Level) -> Int { @up.blocks(bits_up(at)) }
+
+// Whether `to` is that many whole places of this level from `from`, and at the same spot in its
+// own.
+pub spec fn is_places_away(from: Address, at: Level, across: Int, up: Int, to: Address) -> Bool {
+  to.places_across(at) == from.places_across(at) + across
+    and to.places_up(at) == from.places_up(at) + up
+    and to.is_as_far_into(at, from)
+}
+
+pub spec fn Address.is_as_far_into(self, at: Level, other: Address) -> Bool {
+  @across.agrees_below(bits_across(at), other.across) and @up.agrees_below(bits_up(at), other.up)
+}
+
+// The same spot in the next place of this level. It's none at the museum's outer wall.
+pub fn Address.next_place(self, at: Level, heading: Heading) -> Address? {
+  claim if result is some(next) {
+    is_places_away(self, at, heading.across, heading.upward, next)
+  }
+
+  claim if result is some(next) {
+    if heading.upward == 0 { next.up == @up } else { next.across == @across }
+  }
+
+  claim (result is none) == match heading {
+    :left => @across.is_first(bits_across(at))
+    :right => @across.is_last(bits_across(at))
+    :up => @up.is_last(bits_up(at))
+    :down => @up.is_first(bits_up(at))
   }
 
   match heading {
-    :left => Address { ..self, across: try @across.previous() }
-    :right => Address { ..self, across: try @across.next() }
-    :up => Address { ..self, up: try @up.next() }
-    :down => Address { ..self, up: try @up.previous() }
+    :left => Address { ..self, across: try @across.previous(bits_across(at)) }
+    :right => Address { ..self, across: try @across.next(bits_across(at)) }
+    :up => Address { ..self, up: try @up.next(bits_up(at)) }
+    :down => Address { ..self, up: try @up.previous(bits_up(at)) }
+  }
+}
+
+pub proof fn a_step_is_as_long_as_its_place(from: Address, at: Level, heading: Heading) {
+  claim if from.next_place(at, heading) is some(to) {
+    value(to.across.bits) - value(from.across.bits) == heading.across * frames_wide(at)
+      and value(to.up.bits) - value(from.up.bits) == heading.upward * frames_high(at)
+  }
+
+  level.the_bits_give_the_sizes(at)
+  if from.next_place(at, heading) is some(to) {
+    count.blocks_measure_a_move(from.across, to.across, bits_across(at))
+    count.blocks_measure_a_move(from.up, to.up, bits_up(at))
   }
 }
 
@@ -74,9 +128,31 @@ pub fn Address.shares(self, at: Level, other: Address) -> Bool {
   @across.agrees_above(bits_across(at), other.across) and @up.agrees_above(bits_up(at), other.up)
 }
 
+// So a room is a block of 8 by 4 frames on the wall, and likewise for each larger place.
+pub proof fn places_tile_the_wall(a: Address, b: Address, at: Level) {
+  claim a.shares(at, b)
+    == (value(a.across.bits) / frames_wide(at) == value(b.across.bits) / frames_wide(at)
+      and value(a.up.bits) / frames_high(at) == value(b.up.bits) / frames_high(at))
+
+  level.the_bits_give_the_sizes(at)
+  count.blocks_tell_counts_apart(a.across, b.across, bits_across(at))
+  count.blocks_tell_counts_apart(a.up, b.up, bits_up(at))
+  count.blocks_are_a_quotient(a.across, bits_across(at))
+  count.blocks_are_a_quotient(b.across, bits_across(at))
+  count.blocks_are_a_quotient(a.up, bits_up(at))
+  count.blocks_are_a_quotient(b.up, bits_up(at))
+}
+
 // The address that's as far into `other`'s place of this level as this one is into its own.
 pub fn Address.moved_into(self, at: Level, other: Address) -> Address {
+  claim result.shares(at, other) and result.is_as_far_into(at, self)
+
   var moved = other
-  for inner in level.frame..at { moved = moved.with_spot(inner, @spot(inner)) }
+  for inner in level.frame..at {
+    invariant moved.shares(inner, other) and moved.is_as_far_into(inner, self)
+
+    moved = moved.with_spot(inner, @spot(inner))
+  }
+
   moved
 }

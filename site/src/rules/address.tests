@@ -37,3 +37,14 @@ test "an address is no more than its spots" (address: Address) {
   for at in level.frame..level.museum { rebuilt = rebuilt.with_spot(at, address.spot(at)) }
   expect rebuilt == address
 }
+
+test "the next room is eight frames along, and there's none beyond the outer wall" {
+  var eighth = Address {}
+  for _ in 0..8 {
+    eighth = eighth.step(:right) else panic("the museum is larger than that")
+  }
+
+  expect Address {}.next_place(level.room, :right) == some(eighth)
+  expect eighth.next_place(level.room, :left) == some(Address {})
+  expect eighth.next_place(each(1, 3, 43), :down) is none
+}

@@ -57,34 +57,101 @@ pub proof fn adding_one_carries(before: [Bool], after: [Bool]) {
   }
 }
 
-pub spec fn Count.is_first(self) -> Bool { @bits.all(bit => not bit) }
-pub spec fn Count.is_last(self) -> Bool { @bits.all(bit => bit) }
+// A block is 2 to the power of `loose` frames. This is how many whole ones come before the count.
+pub spec fn Count.blocks(self, loose: Int) -> Int {
+  require 0 <= loose <= bit_count
 
-pub fn Count.next(self) -> Count? {
-  claim if result is some(next) { value(next.bits) == value(@bits) + 1 }
-  claim (result is none) == @is_last()
+  value(@bits[loose..])
+}
 
-  at = try @bits.find(false)
-  next = @flipped_through(at)
-  proof a_carry_adds_one(@bits, next.bits, at)
+proof fn a_value_splits(bits: [Bool], at: Int) {
+  require 0 <= at <= bits.size
+  claim value(bits) == value(bits[..at]) + pow2(at) * value(bits[at..])
+  claim value(bits[..at]) < pow2(at)
+
+  if at > 0 {
+    a_value_splits(bits[1..], at - 1)
+    prove bits[..at][1..] == bits[1..][..at - 1]
+    prove bits[at..] == bits[1..][at - 1..]
+  }
+}
+
+pub proof fn blocks_are_a_quotient(count: Count, loose: Int) {
+  require 0 <= loose <= bit_count
+  claim count.blocks(loose) == value(count.bits) / pow2(loose)
+
+  a_value_splits(count.bits, loose)
+}
+
+pub proof fn blocks_measure_a_move(from: Count, to: Count, loose: Int) {
+  require 0 <= loose <= bit_count and to.agrees_below(loose, from)
+  claim value(to.bits) - value(from.bits) == (to.blocks(loose) - from.blocks(loose)) * pow2(loose)
+
+  a_value_splits(from.bits, loose)
+  a_value_splits(to.bits, loose)
+  prove from.bits[..loose] == to.bits[..loose]
+}
+
+pub proof fn blocks_tell_counts_apart(a: Count, b: Count, loose: Int) {
+  require 0 <= loose <= bit_count
+  claim a.agrees_above(loose, b) == (a.blocks(loose) == b.blocks(loose))
+
+  if a.blocks(loose) == b.blocks(loose) { values_are_unique(a.bits[loose..], b.bits[loose..]) }
+}
+
+pub spec fn Count.is_first(self, loose: Int) -> Bool {
+  require 0 <= loose <= bit_count
+
+  every index in loose..bit_count { not @bits[index] }
+}
+
+pub spec fn Count.is_last(self, loose: Int) -> Bool {
+  require 0 <= loose <= bit_count
+
+  every index in loose..bit_count { @bits[index] }
+}
+
+// Whether two counts are equally far into their blocks.
+pub spec fn Count.agrees_below(self, loose: Int, other: Count) -> Bool {
+  require 0 <= loose <= bit_count
+
+  every index in 0..loose { @bits[index] == other.bits[index] }
+}
+
+// The count that's one block further on.
+pub fn Count.next(self, loose: Int) -> Count? {
+  require 0 <= loose <= bit_count
+  claim if result is some(next) {
+    next.blocks(loose) == @blocks(loose) + 1 and next.agrees_below(loose, self)
+  }
+
+  claim (result is none) == @is_last(loose)
+
+  at = try @bits[loose..].find(false)
+  next = @flipped(loose, loose + at)
+  proof a_carry_adds_one(@bits[loose..], next.bits[loose..], at)
   next
 }
 
-pub fn Count.previous(self) -> Count? {
-  claim if result is some(previous) { value(previous.bits) == value(@bits) - 1 }
-  claim (result is none) == @is_first()
+pub fn Count.previous(self, loose: Int) -> Count? {
+  require 0 <= loose <= bit_count
+  claim if result is some(previous) {
+    previous.blocks(loose) == @blocks(loose) - 1 and previous.agrees_below(loose, self)
+  }
 
-  at = try @bits.find(true)
-  previous = @flipped_through(at)
-  proof a_carry_adds_one(previous.bits, @bits, at)
+  claim (result is none) == @is_first(loose)
+
+  at = try @bits[loose..].find(true)
+  previous = @flipped(loose, loose + at)
+  proof a_carry_adds_one(previous.bits[loose..], @bits[loose..], at)
   previous
 }
 
-fn Count.flipped_through(self, last: Int) -> Count {
-  require 0 <= last < bit_count
+fn Count.flipped(self, first: Int, last: Int) -> Count {
+  require 0 <= first <= last < bit_count
 
   var bits = @bits
-  for i in 0..=last { bits[i] = not @bits[i] }
+  for i in first..=last { bits[i] = not @bits[i] }
   Count { bits }
 }
 

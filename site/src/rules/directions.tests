@@ -1,4 +1,3 @@
-import ../space/point { next_place }
 import ./address { Address, Heading, Spot }
 import ./level
 
@@ -12,7 +11,7 @@ fn followed(start: Address, leg: Leg) -> Address {
     (-leg.up, Heading.down),
   ] {
     for _ in 0..count {
-      here = next_place(here, leg.at, heading) else panic("it ran into the outer wall")
+      here = here.next_place(leg.at, heading) else panic("it ran into the outer wall")
     }
   }
 

@@ -30,6 +30,35 @@ pub fn part_shown(level: Level) -> Level {
   if level <= room { frame } else if level <= wing { room } else { level - 1 }
 }
 
+// The size of a place, in frames.
+pub spec fn frames_wide(level: Level) -> Int {
+  match level {
+    0 => 1
+    1 => 8
+    2 | 3 => 4 * 8
+    else => 8 * frames_wide(level - 1)
+  }
+}
+
+pub spec fn frames_high(level: Level) -> Int {
+  match level {
+    0 => 1
+    1 | 2 => 4
+    3 => 8 * 4
+    else => 8 * frames_high(level - 1)
+  }
+}
+
+pub proof fn the_bits_give_the_sizes(level: Level) {
+  claim pow2(bits_across(level)) == frames_wide(level)
+  claim pow2(bits_up(level)) == frames_high(level)
+
+  if level > wing {
+    the_bits_give_the_sizes(level - 1)
+    pow2_of_sum(3, district_bits(level - 1))
+  }
+}
+
 // How many of the low bits of the count across vary within a place of this level.
 pub fn bits_across(level: Level) -> Int {
   claim 0 <= result <= bit_count

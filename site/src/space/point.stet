@@ -1,6 +1,6 @@
 // Positions in the museum. A float alone couldn't tell one galaxy from the next, so a position is
 // an exact number of wings and a small offset. Only the distances between positions are floats.
-import ../rules/address { Address, Heading, Spot }
+import ../rules/address { Address, Spot }
 import ../rules/count { Count, bit_count }
 import ../rules/level { Level }
 import ./plan { room_height, room_width, wing_side }
@@ -98,21 +98,6 @@ fn start_of_wing(wing: i128) -> Count {
   }
 
   count
-}
-
-// The same spot in the next place of this level. It's none at the museum's outer wall.
-pub fn next_place(address: Address, at: Level, heading: Heading) -> Address? {
-  if at == level.frame { return address.step(heading) }
-  (width, height) = (plan.width_of(at), plan.height_of(at))
-  (across, up) = match heading {
-    :left => (-width, 0.0)
-    :right => (width, 0.0)
-    :up => (0.0, height)
-    :down => (0.0, -height)
-  }
-
-  next = middle_of(address, level.frame).moved(across, up).address()
-  if next.shares(at, address) { none } else { next }
 }
 
 // It's in a straight line, from the middle of one frame to that of the other.

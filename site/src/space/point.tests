@@ -39,13 +39,37 @@ test "moves stop at the outer walls" {
   expect Point {}.moved(1.0e300, 1.0e300).address() == Address { across: last, up: last }
 }
 
-test "the next room is eight frames along, and there's none beyond the outer wall" {
-  var eighth = Address {}
-  for _ in 0..8 {
-    eighth = eighth.step(:right) else panic("the museum is larger than that")
+// What `next_place` should be, going by where things are drawn.
+fn one_place_along_the_plan(address: Address, at: Level, heading: Heading) -> Address? {
+  (width, height) = (plan.width_of(at), plan.height_of(at))
+  (across, up) = match heading {
+    :left => (-width, 0.0)
+    :right => (width, 0.0)
+    :up => (0.0, height)
+    :down => (0.0, -height)
   }
 
-  expect next_place(Address {}, level.room, :right) == some(eighth)
-  expect next_place(eighth, level.room, :left) == some(Address {})
-  expect next_place(eighth, each(1, 3, 43), :down) is none
+  next = middle_of(address, level.frame).moved(across, up).address()
+  if next.shares(at, address) { none } else { next }
+}
+
+test "the next place is drawn right beside this one" (address: Address) {
+  for at in level.room..=level.museum {
+    for heading in Heading.all {
+      expect address.next_place(at, heading) == one_place_along_the_plan(address, at, heading)
+    }
+  }
+}
+
+test "that holds in the corners too, and where every bit carries" {
+  last = Count { bits: [true; bit_count] }
+  var before_the_middle = last
+  before_the_middle.bits[bit_count - 1] = false
+  count = each(Count {}, before_the_middle, last)
+  address = Address { across: count, up: count }
+  for at in level.room..=level.museum {
+    for heading in Heading.all {
+      expect address.next_place(at, heading) == one_place_along_the_plan(address, at, heading)
+    }
+  }
 }
