@@ -1,6 +1,6 @@
 import test_tabs { BrowserTab, becomes_true, css, wait }
 import ./helpers {
-  canvas_of, caption, draw_line, open_museum, outlined_frames, picture_on_wall, printed,
+  canvas_of, caption, draw_line, open_museum, outlined_frames, picture_on_wall, printed, shown_address,
 }
 import ./rules/picture { Picture }
 import ./rules/postcards { Postcard }
@@ -65,6 +65,43 @@ test "the directions to a near relative are short, and right" {
   tab.press("down")
   tab.click("Take me back")
   expect tab.texts(css(".legs li")) == ["1 up to Frame A4"]
+}
+
+// The cat's address, with other pairs for its annex, its galaxy, its wing, its room and its frame.
+test "walking the listed directions with the arrow keys ends at the picture" {
+  set_time_limit(120s)
+  flier = open_museum()
+  flier.set_reduced_motion(true)
+  flier.click("This picture")
+  cat = shown_address(flier)
+  goal = "G4{cat[2..38]}F5{cat[40..80]}D6D5F3"
+  flier.click("Front desk")
+  flier.type("Address", goal)
+  flier.click("Go")
+  listed = flier.texts(css(".legs li"))
+  expect listed == [
+    "1 right, 2 down to Annex G4",
+    "2 left, 3 down to Galaxy F5",
+    "1 left, 1 up to Wing D6",
+    "1 down to Floor 5",
+    "1 right to Room D",
+    "2 left, 1 down to Frame F3",
+  ]
+
+  walker = open_museum()
+  walker.set_reduced_motion(true)
+  walker.click("This picture")
+  for i, zoom in ["44", "25", "4", "3", "2", "1"] {
+    walker.type("Zoom", zoom)
+    for move in listed[i].cut_text(" to ").0.split_text(", ") {
+      (count, key) = move.cut(' ')
+      for _ in 0..(count.to_int() else 0) { walker.press_in(css("#halls"), key else "") }
+    }
+  }
+
+  expect shown_address(walker) == goal
+  wait(1s)
+  expect picture_in_front(walker) == printed(flier, ".summary")
 }
 
 test "anywhere is static" {

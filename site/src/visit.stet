@@ -2,6 +2,7 @@
 import widgets/toasts
 import ./links
 import ./rules/address { Address, Heading }
+import ./rules/directions { after_arrow }
 import ./rules/guide
 import ./rules/level { Level }
 import ./space/camera { Camera }
@@ -76,9 +77,8 @@ pub fn stand_at(address: Address) {
   @cast.move_to(address, @favorite.address)
 }
 
-// She goes by frames in a room, and by larger steps when more of the museum is showing.
 pub fn walk(heading: Heading) {
-  next = @here.next_place(level.part_shown(@aimed_level), heading)
+  next = after_arrow(@here, @aimed_level, heading)
     else return toasts.show("That's the museum's outer wall. There are no more pictures.")
   go_to(next, @aimed_level)
 }

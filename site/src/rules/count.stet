@@ -99,6 +99,39 @@ pub proof fn blocks_tell_counts_apart(a: Count, b: Count, loose: Int) {
   if a.blocks(loose) == b.blocks(loose) { values_are_unique(a.bits[loose..], b.bits[loose..]) }
 }
 
+pub proof fn blocks_differ_by_digits(a: Count, b: Count, low: Int, high: Int) {
+  require 0 <= low <= high <= min(low + 3, bit_count) and a.agrees_above(high, b)
+  claim b.blocks(low) - a.blocks(low) == b.digit(low, high) - a.digit(low, high)
+
+  blocks_tell_counts_apart(a, b, high)
+  prove every count in [a, b] {
+    every at in low..high {
+      count.blocks(at) == Int(count.bits[at]) + 2 * count.blocks(at + 1)
+    }
+  }
+}
+
+pub proof fn the_ends_bound_the_blocks(count: Count, other: Count, loose: Int) {
+  require 0 <= loose <= bit_count
+  claim if count.is_first(loose) { count.blocks(loose) <= other.blocks(loose) }
+  claim if count.is_last(loose) { count.blocks(loose) >= other.blocks(loose) }
+
+  if count.is_first(loose) {
+    more_bits_are_worth_more(count.bits[loose..], other.bits[loose..])
+  }
+
+  if count.is_last(loose) {
+    more_bits_are_worth_more(other.bits[loose..], count.bits[loose..])
+  }
+}
+
+proof fn more_bits_are_worth_more(a: [Bool], b: [Bool]) {
+  require a.size == b.size and every i in 0..a.size { b[i] or not a[i] }
+  claim value(a) <= value(b)
+
+  if a.size > 0 { more_bits_are_worth_more(a[1..], b[1..]) }
+}
+
 pub spec fn Count.is_first(self, loose: Int) -> Bool {
   require 0 <= loose <= bit_count
 

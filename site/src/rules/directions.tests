@@ -35,3 +35,18 @@ test "the directions begin with the longest move, and skip the levels that are a
   expect legs(to, from)[0].in_words() == "2 left, 7 down"
   expect legs(to, to).is_empty()
 }
+
+test "a leg's words say its moves and no others" {
+  for across in -7..=7 {
+    for up in -7..=7 {
+      var moves = List<Text>()
+      for (count, word) in [(-across, "left"), (across, "right"), (-up, "down"), (up, "up")] {
+        if count > 0 { moves.push("{count} {word}") }
+      }
+
+      if not moves.is_empty() {
+        expect Leg { at: 5, across, up }.in_words() == moves.join(", ")
+      }
+    }
+  }
+}

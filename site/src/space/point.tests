@@ -73,3 +73,26 @@ test "that holds in the corners too, and where every bit carries" {
     }
   }
 }
+
+// A room is 16 meters wide and 8 high. Its frames are 26 sixteenths of a meter apart, and 22 upward.
+fn meters_along(count: Count, bits_in_a_room: Int, frame_meters: F64, room_meters: F64) -> F64 {
+  var meters = 0.0
+  for index, bit in count.bits {
+    if not bit { continue }
+    meters += if index < bits_in_a_room {
+      frame_meters.ldexp(index)
+    } else {
+      room_meters.ldexp(index - bits_in_a_room)
+    }
+  }
+
+  meters
+}
+
+test "a distance adds up the rooms and frames on the way" (address: Address) {
+  across = meters_along(address.across, 3, 26.0 / 16.0, 16.0)
+  up = meters_along(address.up, 2, 22.0 / 16.0, 8.0)
+  meters = across.hypot(up)
+  expect meters_between(Address {}, address).is_near(meters, 1.0e-12 * meters)
+  expect meters_between(address, Address {}) == meters_between(Address {}, address)
+}
