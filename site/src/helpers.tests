@@ -1,5 +1,8 @@
 import test_tabs { BoundingBox, BrowserTab, TestColor, css, open_blank_tab, wait }
-import ./rules/picture { Picture }
+import ./rules/address { Address }
+import ./rules/hanging { address_of, picture_at }
+import ./rules/level { Level }
+import ./rules/picture { Picture, square_count }
 
 // In a window of this size, a square of a picture is four pixels when a room fills the stage.
 pub fn open_museum(address: Str = "/") -> BrowserTab {
@@ -69,4 +72,39 @@ pub fn draw_line(tab: BrowserTab, from: (Int, Int), to: (Int, Int)) {
   tab.pointer_down()
   point_at_square(tab, to.0, to.1)
   tab.pointer_up()
+}
+
+// The squares that can change without leaving a place of this level, found by trying each.
+pub fn varying_squares(at: Level) -> List<Bool> {
+  blank = address_of(Picture {})
+  List.filled_by(square_count, square => {
+    address_of(Picture.from((x, y) => 16 * y + x == square)).shares(at, blank)
+  })
+}
+
+// What the sign of an address's place should show, with "#" for black and "?" for gray.
+pub fn expected_sign(address: Address, varying: [Bool]) -> Text {
+  var symbols = ""
+  for square, is_black in picture_at(address).squares {
+    symbols.push(if varying[square] { '?' } else if is_black { '#' } else { '.' })
+  }
+
+  symbols
+}
+
+pub fn symbol_for(red: Int) -> u8 {
+  if red < 50 { '#' } else if red > 200 { '.' } else { '?' }
+}
+
+// Reads a sign from the canvas, given its top left corner and the size of a square. `shade` is
+// how far it has been dimmed toward the night's color, from 0 to 1.
+pub fn sign_at(tab: BrowserTab, left: F64, top: F64, square_size: F64, shade: F64 = 0.0) -> Text {
+  var symbols = ""
+  for square in 0..square_count {
+    (x, y) = (F64(square % 16) + 0.5, F64(square / 16) + 0.5)
+    color = tab.color_at(css("#halls"), left + square_size * x, top + square_size * y)
+    symbols.push(symbol_for(((F64(color.r) - 19.0 * shade) / (1.0 - shade)).to_int_clamped()))
+  }
+
+  symbols
 }

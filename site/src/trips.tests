@@ -1,7 +1,9 @@
 import test_tabs { BrowserTab, becomes_true, css, wait }
 import ./helpers {
-  canvas_of, caption, draw_line, open_museum, outlined_frames, picture_on_wall, printed, shown_address,
+  canvas_of, caption, draw_line, open_museum, outlined_frames, picture_on_wall, printed,
+  shown_address, expected_sign, sign_at, varying_squares,
 }
+import ./rules/hanging { address_of }
 import ./rules/picture { Picture }
 import ./rules/postcards { Postcard }
 
@@ -124,4 +126,9 @@ test "in mid-flight, the picture on show has the destination's edges and is stil
   (x, y, square) = (canvas.width / 2.0, canvas.height / 2.0, (canvas.height / 40.0).floor())
   expect tab.color_at(css("#halls"), x - 7.5 * square, y - 7.5 * square).r < 50
   expect 100 < tab.color_at(css("#halls"), x + 2.0, y + 2.0).r < 150
+
+  // It's the sign of the destination's district, at the level that the camera has come down to.
+  at = tab.value("Zoom").to_int() else panic("the zoom is a level")
+  expect sign_at(tab, x - 8.0 * square, y - 8.0 * square, square)
+    == expected_sign(address_of(Postcard.invader.picture()), varying_squares(at))
 }

@@ -57,12 +57,7 @@ pub fn Sheets.get(edit self, address: Address, at: Level) -> OffscreenCanvas? {
 }
 
 fn make_sheet(address: Address, at: Level) -> OffscreenCanvas {
-  bitmap = if at == level.room {
-    bitmap_of(address, level.frame, plan.patch_width, plan.patch_height)
-  } else {
-    bitmap_of(address, at - 1, plot_side, plot_side)
-  }
-
+  bitmap = sheet_bitmap(address, at)
   sheet = OffscreenCanvas(bitmap.width, bitmap.height)
   pen = sheet.get_context("2d") else panic("a new canvas has a 2D context")
   image = pen.create_image_data(bitmap.width, bitmap.height)
@@ -73,6 +68,14 @@ fn make_sheet(address: Address, at: Level) -> OffscreenCanvas {
 
 // Each pixel has four bytes, for red, green, blue and alpha.
 data Bitmap { width: Int, height: Int, bytes: List<u8> }
+
+fn sheet_bitmap(address: Address, at: Level) -> Bitmap {
+  if at == level.room {
+    bitmap_of(address, level.frame, plan.patch_width, plan.patch_height)
+  } else {
+    bitmap_of(address, at - 1, plot_side, plot_side)
+  }
+}
 
 // Lays out the places of level `part` that are around an address, each in a cell of this size.
 fn bitmap_of(address: Address, part: Level, cell_width: Int, cell_height: Int) -> Bitmap {

@@ -171,3 +171,22 @@ pub proof fn a_place_shares_its_settled_squares(a: Address, b: Address, at: Leve
   require a.shares(at, b) and is_settled(square, at)
   claim picture_at(a).squares[square] == picture_at(b).squares[square]
 }
+
+// A sign is gray only where its pictures really vary.
+pub proof fn a_place_varies_in_its_other_squares(a: Address, at: Level, square: Square) {
+  require not is_settled(square, at)
+  claim any b: Address {
+    a.shares(at, b) and picture_at(a).squares[square] != picture_at(b).squares[square]
+  }
+
+  // Changing one bit of a count changes that bit of its Gray code.
+  rank = rank_of_square[square]
+  index = rank / 2
+  b = if rank % 2 == 0 {
+    Address { ..a, across: a.across.with_digit(index, index + 1, Int(not a.across.bits[index])) }
+  } else {
+    Address { ..a, up: a.up.with_digit(index, index + 1, Int(not a.up.bits[index])) }
+  }
+
+  prove a.shares(at, b) and picture_at(a).squares[square] != picture_at(b).squares[square]
+}

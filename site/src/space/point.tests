@@ -74,7 +74,8 @@ test "that holds in the corners too, and where every bit carries" {
   }
 }
 
-// A room is 16 meters wide and 8 high. Its frames are 26 sixteenths of a meter apart, and 22 upward.
+// A room is 16 meters wide and 8 high. Its frames are 26 sixteenths of a meter apart, and 22
+// upward.
 fn meters_along(count: Count, bits_in_a_room: Int, frame_meters: F64, room_meters: F64) -> F64 {
   var meters = 0.0
   for index, bit in count.bits {
