@@ -161,12 +161,16 @@ fn paint_cast(pen: Pen, scene: Scene) {
   })
 }
 
-fn paint_tags(pen: Pen, scene: Scene) {
-  part = level.part_shown(scene.camera.level())
-  if scene.target is some(target) {
-    paint_target(pen, scene.camera.rect_of(target, part, scene.stage), place_name(target, part))
-  }
+// The outline and the name of the place that a click would go to.
+pub fn Scene.target_tag(self) -> (Rect, Text)? {
+  (target, part) = (try @target, level.part_shown(@camera.level()))
+  (@camera.rect_of(target, part, @stage), place_name(target, part))
+}
 
+fn paint_tags(pen: Pen, scene: Scene) {
+  if scene.target_tag() is some((rect, name)) { paint_target(pen, rect, name) }
+
+  part = level.part_shown(scene.camera.level())
   (x, y) = scene.camera.pixel_of(middle_of(scene.cast.here, level.frame), scene.stage)
   if scene.camera.zoom < 1.8 or not scene.stage.has(x, y) { return }
   paint_outline(pen, coral, scene.camera.rect_of(scene.cast.here, part, scene.stage))
