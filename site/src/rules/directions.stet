@@ -12,6 +12,9 @@ pub data Leg { at: Level, across: Int, up: Int }
 // Where an arrow key takes the visitor while a place of level `shown` fills the stage. She goes by
 // frames in a room, and by larger steps when more is showing. It's none at the outer wall.
 pub fn after_arrow(here: Address, shown: Level, heading: Heading) -> Address? {
+  claim never panics
+  claim terminates
+
   here.next_place(level.part_shown(shown), heading)
 }
 
@@ -37,6 +40,9 @@ pub spec fn after_legs(start: Address, route: [Leg]) -> Address? {
 // The longest moves come first, and a level that needs no move is left out. No leg leaves the
 // place of the next level up, so none can run into the outer wall.
 pub fn legs(from: Address, to: Address) -> List<Leg> {
+  claim never panics
+  claim terminates
+
   // Following them with the arrow keys gets there.
   claim after_legs(from, result) == some(to)
 

@@ -20,6 +20,9 @@ pub fn exhibit_at(address: Address) -> Exhibit {
 // The pictures of the room that `here` is in, with the most orderly first. Those that tie stay in
 // reading order.
 pub fn ranking(here: Address) -> List<Exhibit> {
+  claim never panics
+  claim terminates
+
   // It has every picture in this room, and none from any other.
   claim result.size == frames_in_a_room
   claim every exhibit in result { exhibit.address.shares(level.room, here) }

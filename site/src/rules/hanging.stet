@@ -65,6 +65,8 @@ fn is_black(address: Address, rank: Rank) -> Bool {
 }
 
 pub fn picture_at(address: Address) -> Picture {
+  claim never panics
+  claim terminates
   claim every square in 0..square_count {
     result.squares[square] == is_black(address, rank_of_square[square])
   }
@@ -75,6 +77,9 @@ pub fn picture_at(address: Address) -> Picture {
 }
 
 pub fn address_of(picture: Picture) -> Address {
+  claim never panics
+  claim terminates
+
   // Every picture hangs somewhere, and it's where this says.
   claim picture_at(result) == picture
 

@@ -39,6 +39,8 @@ spec fn spells(text: [u8], address: Address) -> Bool {
 }
 
 pub fn write(address: Address) -> Text {
+  claim never panics
+  claim terminates
   claim spells(result, address)
 
   var text = ""
@@ -51,6 +53,8 @@ pub fn write(address: Address) -> Text {
 }
 
 pub fn read(text: Str) -> Address? {
+  claim never panics
+  claim terminates
   claim if result is some(address) { spells(text, address) }
   claim every address: Address {
     if spells(text, address) { result == some(address) }
@@ -122,6 +126,9 @@ pub proof fn an_address_has_one_spelling(text: Str) {
 // Reads an address as someone might type or paste it: in either case, with spaces or dashes, or at
 // the end of a link.
 pub fn read_loosely(text: Str) -> Address? {
+  claim never panics
+  claim terminates
+
   (whole, fragment) = text.cut_last('#')
   var symbols = ""
   for char in (fragment else whole).upper_ascii().chars {

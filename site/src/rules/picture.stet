@@ -21,6 +21,10 @@ pub fn Picture.from(is_black: fn(Int, Int) -> Bool) -> Picture {
 pub fn Picture.is_black(self, column: Int, row: Int) -> Bool { @squares[row * side + column] }
 
 pub fn Picture.differences(self, other: Picture) -> List<Square> {
+  claim every square in 0..square_count {
+    result.has(square) == (@squares[square] != other.squares[square])
+  }
+
   var found = List<Square>()
   for square in 0..square_count {
     if @squares[square] != other.squares[square] { found.push(square) }
