@@ -130,8 +130,9 @@ pub fn read_loosely(text: Str) -> Address? {
   claim terminates
 
   (whole, fragment) = text.cut_last('#')
+  written: Text = if fragment is some(escaped) { try escaped.percent_decode() } else { whole }
   var symbols = ""
-  for char in (fragment else whole).upper_ascii().chars {
+  for char in written.upper_ascii().chars {
     if not char.is_space() and char != '-' { symbols.push_char(char) }
   }
 

@@ -39,6 +39,11 @@ test "an address can be pasted in any reasonable form" (address: Address) {
   expect read_loosely("https://example.com/museum/#{write(address)}") == some(address)
 }
 
+test "so can a link whose spaces the address bar has escaped" {
+  link = "https://example.com/#{write_spaced(sample()).replace(" ", "%20")}"
+  expect read_loosely(link) == some(sample())
+}
+
 test "other text isn't an address" {
-  expect read_loosely(each("", "#", "the Louvre", "é".repeat(43))) is none
+  expect read_loosely(each("", "#", "the Louvre", "#%ff", "#100%", "é".repeat(43))) is none
 }
