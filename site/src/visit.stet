@@ -31,6 +31,9 @@ pub var warp = 0.0
 // nowhere.
 pub var is_on_trip = false
 
+// The figures and the marks on the canvas are never left behind in another room.
+tested claim @cast.here == @here and @cast.favorite == @favorite.address
+
 // How far down a flight has come, on the way to its end.
 pub live lowest_level_reached = if @flight is some(flight) and not flight.is_descending() {
   level.museum

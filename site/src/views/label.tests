@@ -1,5 +1,5 @@
 import test_tabs { css, wait }
-import ../helpers { caption, open_museum, printed, shown_address }
+import ../helpers { caption, open_museum, printed, prize_frames, shown_address }
 import ../rules/postcards { Postcard }
 
 with test_tabs
@@ -38,6 +38,27 @@ test "the label and the guide give the cat's scores" {
   tab.click("Show me")
   expect tab.has_text(css(".guide-bar p"), "The one in front of you, Frame F2, is")
   expect tab.texts(css(".scores dd")) == ["80.5%", "64.2%", "No. 1 of 32"]
+}
+
+// These figures were worked out in the same way. The cat's own room has a better picture than any
+// in these, and the guide says nothing of it.
+test "through a doorway, and then a ceiling, the guide turns to the new room" {
+  set_time_limit(120s)
+  tab = open_museum()
+  tab.click("This picture")
+  tab.click("Step right")
+  wait(2s)
+  expect tab.texts(css(".guide-bar p"))
+    == ["The guide: “Frame C2 is the most orderly in your room: 79.7% symmetric and 63.3% smooth.”"]
+  expect tab.texts(css(".scores dd")) == ["79.7%", "62.9%", "No. 2 of 32"]
+  expect tab.texts(css(".shortlist li"))[..3] == ["71.5%", "71.3%", "71.1%"]
+  expect prize_frames(tab) == ["C2"]
+  tab.click("Step up")
+  wait(2s)
+  expect tab.has_text(css(".guide-bar p"), "Frame C3 is the most orderly")
+  expect tab.has_text(css(".guide-bar p"), "It ties with Frame A1.")
+  expect tab.texts(css(".scores dd")) == ["79.7%", "62.5%", "No. 1 of 32"]
+  expect prize_frames(tab) == ["C3"]
 }
 
 test "the guide owns up to a tie, and the tied picture is also No. 1" {
