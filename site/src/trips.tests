@@ -64,7 +64,15 @@ test "the directions to a near relative are short, and right" {
   wait(2s)
   expect tab.texts(css(".legs li")) == ["7 left to Frame A4"]
   expect tab.is_visible("It's 11 meters from where you set out, or 8 seconds on foot.")
+  destination = printed(tab, ".summary")
   tab.press("down")
+
+  // Wandering off leaves the directions as they were.
+  expect tab.texts(css(".legs li")) == ["7 left to Frame A4"]
+  expect printed(tab, ".summary") == destination
+  tab.press("right")
+  expect tab.is_visible("It's 11 meters from where you set out, or 8 seconds on foot.")
+  tab.press("left")
   tab.click("Take me back")
   expect tab.texts(css(".legs li")) == ["1 up to Frame A4"]
 }
@@ -104,6 +112,16 @@ test "walking the listed directions with the arrow keys ends at the picture" {
   expect shown_address(walker) == goal
   wait(1s)
   expect picture_in_front(walker) == printed(flier, ".summary")
+}
+
+test "asking for the picture that she's at brings her room back into sight" {
+  tab = open_museum()
+  tab.set_reduced_motion(true)
+  tab.type("Zoom", "30")
+  tab.click("The cat")
+  tab.click("Fly me to it")
+  wait(1s)
+  expect picture_in_front(tab) == Postcard.cat.picture()
 }
 
 test "anywhere is static" {

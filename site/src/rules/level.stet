@@ -104,3 +104,6 @@ expect (columns(room), rows(room)) == (4, 1)
 expect (columns(floor), rows(floor)) == (1, 8)
 expect (columns(each(wing..museum)), rows(each(wing..museum))) == (8, 8)
 expect loose_squares(museum) == 256
+
+// The directions tell levels apart only by their names.
+expect Set.of(names).size == museum + 1

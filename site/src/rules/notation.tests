@@ -47,3 +47,10 @@ test "so can a link whose spaces the address bar has escaped" {
 test "other text isn't an address" {
   expect read_loosely(each("", "#", "the Louvre", "#%ff", "#100%", "é".repeat(43))) is none
 }
+
+test "every district is named by its own level, and by its pair in the address" (address: Address) {
+  pairs = write_spaced(address).split(' ').list()
+  for at in level.wing..level.museum {
+    expect place_name(address, at) == "{level.name(at)} {pairs[43 - at]}"
+  }
+}

@@ -41,3 +41,9 @@ test "further out, an arrow key goes by whole rooms, and then by whole wings" {
   tab.press("left")
   expect tab.address().ends_with("D5C7H4")
 }
+
+// A wing has 2¹⁰ pictures, and each level above it has 2⁶ times as many as the last.
+test "the caption counts the squares that vary, at every level of district" {
+  at = each(3..44)
+  expect likeness_in(at).starts_with("They're alike in all but {10 + 6 * (at - 3)} squares.")
+}
