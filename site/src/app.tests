@@ -2,6 +2,7 @@ import test_tabs { css, wait }
 import ./helpers {
   canvas_of, frame_pixel, open_museum, outlined_frames, picture_on_wall, prize_frames,
 }
+import ./rules/picture { Picture }
 import ./rules/postcards { Postcard }
 
 with test_tabs
@@ -95,4 +96,40 @@ test "the ring on a neighbor is round the square that differs" {
     color = tab.color_at(css("#halls"), x + across, y + down)
     expect color.r > 180 and color.b < 150
   }
+}
+
+test "in the middle of a wall, all four neighbors are ringed where they differ" {
+  set_time_limit(120s)
+  tab = open_museum()
+  tab.press("g")
+  wait(1s)
+  own = picture_on_wall(tab, "F2")
+  for frame in ["E2", "G2", "F1", "F3"] {
+    [square] = picture_on_wall(tab, frame).differences(own) else panic("one square differs")
+    (x, y) = frame_pixel(canvas_of(tab), frame)
+    (across, down) = (4.0 * F64(square % 16) - 30.0, 4.0 * F64(square / 16) - 30.0)
+    for (aside, below) in [(0.0, -6.0), (6.0, 0.0), (0.0, 6.0), (-6.0, 0.0)] {
+      color = tab.color_at(css("#halls"), x + across + aside, y + down + below)
+      expect color.r > 180 and color.b < 150
+    }
+  }
+}
+
+test "a screen with finer pixels shows the same picture in the same place" {
+  tab = open_museum()
+  tab.resize(1280, 800, pixel_ratio: 2.0)
+  wait(1s)
+  expect picture_on_wall(tab, "H4") == Postcard.cat.picture()
+}
+
+// The last count's Gray code has only its top bit set, and those bits color the bottom corners.
+test "the last frame of all has its picture, and the outer wall stops her there" {
+  tab = open_museum("/#{"H8".repeat(41)}D8H4")
+  expect picture_on_wall(tab, "H4") == Picture.from((x, y) => not (y == 15 and x is 0 | 15))
+  tab.press("-")
+  tab.press("up")
+  expect tab.is_visible("That's the museum's outer wall. There are no more pictures.")
+  tab.press("0")
+  wait(2s)
+  expect outlined_frames(tab) == ["H4"] and tab.address().ends_with("H8D8H4")
 }

@@ -69,3 +69,18 @@ test "the keyboard draws on the pad, without walking the visitor" {
   tab.click("This picture")
   expect shown_address(tab).ends_with("C6H4")
 }
+
+test "the keyboard's square stops at the pad's edges, and a key redoes what was undone" {
+  set_time_limit(120s)
+  tab = open_museum()
+  for key in ["left", "up"] {
+    for _ in 0..8 { tab.press_in(css("#pad"), key) }
+  }
+
+  tab.press_in(css("#pad"), "space")
+  expect black_squares(tab) == [0]
+  tab.press("ctrl+z")
+  expect black_squares(tab) == []
+  tab.press("ctrl+shift+z")
+  expect black_squares(tab) == [0]
+}

@@ -1,4 +1,4 @@
-import test_tabs { BrowserTab, css, wait }
+import test_tabs { BrowserTab, TestColor, css, wait }
 import ../helpers { canvas_of, caption, frame_pixel, open_museum, outlined_frames, picture_on_wall }
 import ../rules/postcards { Postcard }
 
@@ -39,6 +39,38 @@ test "a click on a sign goes into that district, and one outside the museum does
   plot = canvas.height / 1.6 / 8.0
   click_at(tab, (canvas.width / 2.0 - 2.5 * plot, canvas.height / 2.0 + 1.5 * plot))
   expect caption(tab)[0] == "Annex B3"
+}
+
+// Where a point of a wing is on the canvas while that wing fills the stage. A wing is 1,024 units
+// each way, and they're counted from its top left.
+fn wing_pixel(tab: BrowserTab, x: F64, y: F64) -> (F64, F64) {
+  canvas = canvas_of(tab)
+  unit = canvas.height / 1.22 / 1024.0
+  (canvas.width / 2.0 + unit * (x - 512.0), canvas.height / 2.0 + unit * (y - 512.0))
+}
+
+test "a click on a room goes to the same frame in that room" {
+  tab = open_museum()
+  tab.set_reduced_motion(true)
+  tab.type("Zoom", "3")
+
+  // A room is 256 units by 128, so this is near the left of room B, on floor 2.
+  click_at(tab, wing_pixel(tab, 290.0, 850.0))
+  expect caption(tab)[0] == "Room B" and tab.address().ends_with("E5B2H4")
+}
+
+test "the pin stands on the visitor's frame" {
+  tab = open_museum()
+  tab.set_reduced_motion(true)
+  tab.type("Zoom", "3")
+  wait(1s)
+
+  // The cat is 219 units across room C, and 19 down from the ceiling of floor 6.
+  (x, y) = wing_pixel(tab, 512.0 + 219.0, 256.0 + 19.0)
+  for (across, up) in [(-7.0, 20.0), (7.0, 20.0), (0.0, 27.0), (0.0, 7.0)] {
+    expect tab.color_at(css("#halls"), x + across, y - up)
+      == TestColor { r: 255, g: 106, b: 85, a: 255 }
+  }
 }
 
 test "dragging strolls to the next room, and the visitor comes along" {
