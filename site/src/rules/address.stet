@@ -163,9 +163,11 @@ pub proof fn places_tile_the_wall(a: Address, b: Address, at: Level) {
 
   level.the_bits_give_the_sizes(at)
   count.blocks_tell_counts_apart(a.across, b.across, bits_across(at))
-  count.blocks_tell_counts_apart(a.up, b.up, bits_up(at))
   count.blocks_are_a_quotient(a.across, bits_across(at))
   count.blocks_are_a_quotient(b.across, bits_across(at))
+
+  // The same goes for the count up.
+  count.blocks_tell_counts_apart(a.up, b.up, bits_up(at))
   count.blocks_are_a_quotient(a.up, bits_up(at))
   count.blocks_are_a_quotient(b.up, bits_up(at))
 }
@@ -175,11 +177,6 @@ pub fn Address.moved_into(self, at: Level, other: Address) -> Address {
   claim result.shares(at, other) and result.is_as_far_into(at, self)
 
   var moved = other
-  for inner in level.frame..at {
-    invariant moved.shares(inner, other) and moved.is_as_far_into(inner, self)
-
-    moved = moved.with_spot(inner, @spot(inner))
-  }
-
+  for inner in level.frame..at { moved = moved.with_spot(inner, @spot(inner)) }
   moved
 }

@@ -69,11 +69,7 @@ proof fn a_value_splits(bits: [Bool], at: Int) {
   claim value(bits) == value(bits[..at]) + pow2(at) * value(bits[at..])
   claim value(bits[..at]) < pow2(at)
 
-  if at > 0 {
-    a_value_splits(bits[1..], at - 1)
-    prove bits[..at][1..] == bits[1..][..at - 1]
-    prove bits[at..] == bits[1..][at - 1..]
-  }
+  if at > 0 { a_value_splits(bits[1..], at - 1) }
 }
 
 pub proof fn blocks_are_a_quotient(count: Count, loose: Int) {
@@ -89,7 +85,6 @@ pub proof fn blocks_measure_a_move(from: Count, to: Count, loose: Int) {
 
   a_value_splits(from.bits, loose)
   a_value_splits(to.bits, loose)
-  prove from.bits[..loose] == to.bits[..loose]
 }
 
 pub proof fn blocks_tell_counts_apart(a: Count, b: Count, loose: Int) {
@@ -102,13 +97,6 @@ pub proof fn blocks_tell_counts_apart(a: Count, b: Count, loose: Int) {
 pub proof fn blocks_differ_by_digits(a: Count, b: Count, low: Int, high: Int) {
   require 0 <= low <= high <= min(low + 3, bit_count) and a.agrees_above(high, b)
   claim b.blocks(low) - a.blocks(low) == b.digit(low, high) - a.digit(low, high)
-
-  blocks_tell_counts_apart(a, b, high)
-  prove every count in [a, b] {
-    every at in low..high {
-      count.blocks(at) == Int(count.bits[at]) + 2 * count.blocks(at + 1)
-    }
-  }
 }
 
 pub proof fn the_ends_bound_the_blocks(count: Count, other: Count, loose: Int) {
@@ -201,9 +189,10 @@ pub fn Count.from_gray(code: [Bool]) -> Count {
 
   var count = Count {}, above = false
   for index in reverse 0..bit_count {
-    // Each bit of the count is set by the one above it, and those that are done give the right
-    // code.
+    // Each bit of the count is set by the one above it.
     invariant above == (index < bit_count and count.bits[index])
+
+    // Those that are done give the right code.
     invariant every done in index..bit_count { count.gray_bit(done) == code[done] }
 
     above = above != code[index]

@@ -56,12 +56,8 @@ pub fn legs(from: Address, to: Address) -> List<Leg> {
 
   var found = List<Leg>()
   for at in reverse level.frame..level.museum {
+    // She's in the right place of this level, and as far into it as when she set out.
     invariant after_legs(from, found) == some(from.moved_into(at, to))
-    invariant every i, leg in found {
-      after_legs(from, found[..i + 1]) is some(stop) and stop.shares(leg.at, to)
-    }
-
-    invariant every leg in found { leg.at >= at }
 
     (start, end) = (from.spot(at), to.spot(at))
     proof a_leg_settles_its_level(from, to, at)

@@ -53,10 +53,7 @@ pub proof fn the_bits_give_the_sizes(level: Level) {
   claim pow2(bits_across(level)) == frames_wide(level)
   claim pow2(bits_up(level)) == frames_high(level)
 
-  if level > wing {
-    the_bits_give_the_sizes(level - 1)
-    pow2_of_sum(3, district_bits(level - 1))
-  }
+  if level > wing { the_bits_give_the_sizes(level - 1) }
 }
 
 // How many of the low bits of the count across vary within a place of this level.

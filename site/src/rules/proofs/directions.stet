@@ -18,8 +18,9 @@ proof fn a_leg_settles_its_level(from: Address, to: Address, at: Level) {
   turn = Address { ..here, across: goal.across }
   (across, up) = (end.column - start.column, end.row - start.row)
   count.blocks_differ_by_digits(here.across, goal.across, bits_across(at), bits_across(at + 1))
+
+  // The same goes for the count up.
   count.blocks_differ_by_digits(here.up, goal.up, bits_up(at), bits_up(at + 1))
-  prove here.spot(at) == start and goal.spot(at) == end
   arrows_get_there(here, at, if across < 0 { :left } else { :right }, across.abs(), turn)
   arrows_get_there(turn, at, if up < 0 { :down } else { :up }, up.abs(), goal)
 }

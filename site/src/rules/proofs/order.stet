@@ -18,16 +18,6 @@ pub proof fn full_symmetry_means_a_mirror_image(picture: Picture) {
   }
 
   a_full_sum(16, 16, line => folded_matches(picture, line))
-  prove (symmetry_of(picture) == 256) == every line in 0..16 { folds_evenly(picture, line) }
-  if symmetry_of(picture) == 256 {
-    prove every y in 0..16 {
-      every x in 0..16 {
-        is_alike(picture, x, y, 15 - x, y) and is_alike(picture, x, y, x, 15 - y)
-      }
-    } by {
-      prove folds_evenly(picture, x) and folds_evenly(picture, y)
-    }
-  }
 }
 
 spec fn folds_evenly(picture: Picture, line: Int) -> Bool {
@@ -61,6 +51,7 @@ pub proof fn full_smoothness_means_one_color(picture: Picture) {
     every x in 0..16 { is_alike(picture, x, y, 0, 0) }
   } {
     prove every line in 0..16 { is_unbroken(picture, line) } by {
+      // Two squares that match the corner match each other.
       prove every x in 0..15 { is_alike(picture, x, line, x + 1, line) } by {
         prove is_alike(picture, x, line, 0, 0) and is_alike(picture, x + 1, line, 0, 0)
       }
@@ -82,8 +73,6 @@ proof fn a_color_spreads(picture: Picture, x: Int, y: Int) {
   require every line in 0..16 { is_unbroken(picture, line) }
   claim is_alike(picture, x, y, 0, 0)
   decreases x + y
-
-  prove is_unbroken(picture, x) and is_unbroken(picture, y)
 
   if x > 0 {
     a_color_spreads(picture, x - 1, y)
