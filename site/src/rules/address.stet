@@ -3,6 +3,8 @@
 import ./count { Count, Digit, value }
 import ./level { Level, bits_across, bits_up, frames_high, frames_wide }
 
+part proofs/address
+
 pub data Address { across: Count = Count {}, up: Count = Count {} }
 
 pub table Heading | across: Int | upward: Int {
@@ -90,33 +92,6 @@ pub proof fn a_step_is_as_long_as_its_place(from: Address, at: Level, heading: H
     count.blocks_measure_a_move(from.across, to.across, bits_across(at))
     count.blocks_measure_a_move(from.up, to.up, bits_up(at))
   }
-}
-
-pub proof fn a_step_toward_a_place_succeeds(
-  from: Address,
-  at: Level,
-  heading: Heading,
-  far: Address,
-) {
-  require match heading {
-    :left => far.places_across(at) < from.places_across(at)
-    :right => far.places_across(at) > from.places_across(at)
-    :up => far.places_up(at) > from.places_up(at)
-    :down => far.places_up(at) < from.places_up(at)
-  }
-
-  claim from.next_place(at, heading) is not none
-
-  count.the_ends_bound_the_blocks(from.across, far.across, bits_across(at))
-  count.the_ends_bound_the_blocks(from.up, far.up, bits_up(at))
-}
-
-pub proof fn a_place_and_a_spot_settle_an_address(a: Address, b: Address, at: Level) {
-  require is_places_away(a, at, 0, 0, b)
-  claim a == b
-
-  count.blocks_tell_counts_apart(a.across, b.across, bits_across(at))
-  count.blocks_tell_counts_apart(a.up, b.up, bits_up(at))
 }
 
 // Where a place is within the next larger one, counted from the bottom left.
