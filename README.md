@@ -25,22 +25,32 @@ It's written as 43 pairs such as `F6`, from the largest district down to the fra
 
 ## The rules, and how they're kept
 
-These are proved, for every picture and address. The proofs are about calls that return, and the tests run those calls.
+These are proved, for every picture and address. The proofs are about the functions in rules/, and stop where the page calls them.
 
-- **Every picture has exactly one address.** Turning either into the other and back loses nothing, and no picture hangs twice (rules/hanging.stet).
-- **Writing an address down loses nothing either.** Its 86 characters read back as the same address, and, once a pasted one has been tidied, no other text does (rules/notation.stet).
-- **Neighboring frames differ by exactly one square.** That holds along a wall and up and down it, and through doorways and ceilings. A step goes to the very next frame, and is refused only at the outer wall (rules/hanging.stet, rules/address.stet).
-- **The guide ranks only the current room.** His ranking has each of its 32 pictures and no others, and no picture comes before one that has a higher score (rules/guide.stet).
-- **A square that a sign counts as settled is the same in every picture behind that sign** (rules/hanging.stet).
+- **Every picture has exactly one address.** Turning either into the other and back loses nothing, and no picture hangs twice (hanging.stet).
+- **Writing an address down loses nothing either.** Its 86 characters read back as the same address, and, once a pasted one has been tidied, no other text does. Its pairs are the spots of the places that it's in (notation.stet).
+- **The squares are taken from the middle outward,** and in reading order where they're equally far (hanging.stet). The rest of what keeps an old link working is only tested.
+- **Neighboring frames differ by exactly one square.** That holds along a wall and up and down it, and through doorways and ceilings (hanging.stet).
+- **Places have the sizes above, and a step goes exactly one place,** whether that's a frame, a room or a galaxy. It keeps your spot in the place, and is refused only at the outer wall (level.stet, address.stet).
+- **The directions lead to the picture, from anywhere.** For each line, zoom to the level above it and press the arrows as often as it says. You never meet the outer wall, each line ends in the destination's own place of that level, and the last ends at its frame. The largest moves come first, and none is over seven places either way (directions.stet). Putting the lines into words is only tested.
+- **The guide ranks only the current room.** His ranking has each of its 32 pictures and no others. No picture comes before one that has a higher score, and those that tie are in reading order (guide.stet).
+- **His score measures symmetry and smoothness.** Symmetry is the share of pairs of squares that match when the picture is folded in half, each way, and smoothness is the share of touching pairs that match. They count equally. Full symmetry goes to just the pictures that are their own mirror image both ways, and full smoothness to just those of one color. A picture that's better in one way and no worse in the other never ranks lower (order.stet, guide.stet).
+- **A square counts as settled in a place exactly when all its pictures share it** (hanging.stet). Painting a sign from that is only tested.
+- **These calls always finish, and never panic:** turning a picture into an address and back, writing and reading one, stepping by an arrow key, ranking a room and listing directions.
 
 These are only tested.
 
-- **The score.** Symmetry is the share of squares that match when the picture is folded in half, each way, and smoothness is the share of touching squares that match. They count equally. Tied pictures share a place, and the rosette goes to the first of them from the top left.
-- That a sign is gray only where its pictures really vary, and that places have the sizes above.
+- **A link that has been shared keeps opening at the same picture.** rules/hanging.tests has the whole addresses of eight pictures, which between them pin every square. They were worked out apart from the page's code, and must never change.
+- The percents that are shown, and the places after the first. Tied pictures share a place.
 - Tidying a pasted address, which may be in lower case, have spaces or dashes, or be a whole link.
-- That the directions lead to the picture, and the distances and walking times. A picture is a meter wide.
-- The camera, the flights and the pad.
-- All that's shown. Page tests read pictures, signs and marks back from the canvas, and figures from the panel. The people, the furniture and the tags on the canvas have only been looked at.
+- The distances and walking times. A picture is a meter wide.
+- Positions, the camera, the flights and the pad.
+- That the page gives the rules the right address. Page tests walk a list of directions by the keys, and follow the guide into other rooms. After each event in any page test, the figures and the rosette have to belong to the visitor's room (visit.stet).
+- All that's shown. Page tests read back the figures in the panel and, from the canvas, pictures in the visitor's room and in others, signs at six levels and in flight, the marks and the pin. The images that signs are drawn from are checked at every level. The tag under the pointer is checked as text before it's painted, and after that only by comparing one tag's pixels with another's.
+
+The people, the furniture, the lettering on the walls and the pin's label have only been looked at.
+
+At run time, Stet checks each index, sum and conversion that it hasn't proved safe. None of the rules above rests on such a check.
 
 ## Choices that the brief left open
 
@@ -55,7 +65,7 @@ It's all in site/src.
 
 | | |
 |-|-|
-| rules/ | Pictures, addresses, the guide and the directions. The proofs are here. |
+| rules/ | Pictures, addresses, the guide and the directions. The claims are here, and the longer proofs are in rules/proofs/. |
 | space/ | Positions, the camera and flights. A position is an exact number of wings and a small offset, so it's as precise in the last room as in the first. |
 | paint/ | The canvas. |
 | views/ | The markup and its styles. |
