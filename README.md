@@ -50,7 +50,7 @@ These are only tested.
 
 The people, the furniture, the lettering on the walls and the pin's label have only been looked at.
 
-At run time, Stet checks each index, sum and conversion that it hasn't proved safe. None of the rules above rests on such a check.
+At run time, Stet checks each index, sum and conversion that it hasn't proved safe. None of the proved rules rests on such a check.
 
 ## Choices that the brief left open
 
