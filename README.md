@@ -36,7 +36,7 @@ These are proved, for every picture and address. The proofs are about the functi
 - **The guide ranks only the current room.** His ranking has each of its 32 pictures and no others. No picture comes before one that has a higher score, and those that tie are in reading order (guide.stet).
 - **His score measures symmetry and smoothness.** Symmetry is the share of pairs of squares that match when the picture is folded in half, each way, and smoothness is the share of touching pairs that match. They count equally. Full symmetry goes to just the pictures that are their own mirror image both ways, and full smoothness to just those of one color. A picture that's better in one way and no worse in the other never ranks lower (order.stet, guide.stet).
 - **A square counts as settled in a place exactly when all its pictures share it** (hanging.stet). Painting a sign from that is only tested.
-- **These calls always finish, and never panic:** turning a picture into an address and back, writing and reading one, stepping by an arrow key, ranking a room and listing directions.
+- **These calls always finish, and never panic:** turning a picture into an address and back, writing and reading one, stepping by an arrow key, ranking a room and listing directions. A claim about any other call covers it when it returns.
 
 These are only tested.
 
