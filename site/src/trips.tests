@@ -78,18 +78,18 @@ test "the directions to a near relative are short, and right" {
 }
 
 // The cat's address, with other pairs for its annex, its galaxy, its wing, its room and its frame.
-test "walking the listed directions with the arrow keys ends at the picture" {
+test "going Back, and walking the listed directions with the arrow keys, ends at the picture" {
   set_time_limit(120s)
-  flier = open_museum()
-  flier.set_reduced_motion(true)
-  flier.click("This picture")
-  cat = shown_address(flier)
+  tab = open_museum()
+  tab.set_reduced_motion(true)
+  tab.click("This picture")
+  cat = shown_address(tab)
   goal = "G4{cat[2..38]}F5{cat[40..80]}D6D5F3"
-  flier.click("Front desk")
-  flier.type("Address", goal)
-  flier.click("Go")
-  listed = flier.texts(css(".legs li"))
-  expect listed == [
+  tab.click("Front desk")
+  tab.type("Address", goal)
+  tab.click("Go")
+  tab.back()
+  expect tab.texts(css(".legs li")) == [
     "1 right, 2 down to Annex G4",
     "2 left, 3 down to Galaxy F5",
     "1 left, 1 up to Wing D6",
@@ -98,20 +98,20 @@ test "walking the listed directions with the arrow keys ends at the picture" {
     "2 left, 1 down to Frame F3",
   ]
 
-  walker = open_museum()
-  walker.set_reduced_motion(true)
-  walker.click("This picture")
   for i, zoom in ["44", "25", "4", "3", "2", "1"] {
-    walker.type("Zoom", zoom)
-    for move in listed[i].cut_text(" to ").0.split_text(", ") {
+    tab.type("Zoom", zoom)
+    line = tab.texts(css(".legs li"))[i]
+    for move in line.cut_text(" to ").0.split_text(", ") {
       (count, key) = move.cut(' ')
-      for _ in 0..(count.to_int() else 0) { walker.press_in(css("#halls"), key else "") }
+      for _ in 0..(count.to_int() else 0) { tab.press_in(css("#halls"), key else "") }
     }
   }
 
-  expect shown_address(walker) == goal
   wait(1s)
-  expect picture_in_front(walker) == printed(flier, ".summary")
+  expect tab.is_visible("Here it is. It has always hung here.")
+  expect picture_in_front(tab) == printed(tab, ".summary")
+  tab.click("This picture")
+  expect shown_address(tab) == goal
 }
 
 test "asking for the picture that she's at brings her room back into sight" {
