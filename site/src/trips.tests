@@ -3,7 +3,9 @@ import ./helpers {
   canvas_of, caption, draw_line, open_museum, outlined_frames, picture_on_wall, printed,
   shown_address, expected_sign, sign_at, varying_squares,
 }
+import ./rules/directions { legs }
 import ./rules/hanging { address_of }
+import ./rules/notation
 import ./rules/picture { Picture }
 import ./rules/postcards { Postcard }
 
@@ -112,6 +114,44 @@ test "going Back, and walking the listed directions with the arrow keys, ends at
   expect picture_in_front(tab) == printed(tab, ".summary")
   tab.click("This picture")
   expect shown_address(tab) == goal
+}
+
+type Request = drawing | anywhere | typed_address | return_to_the_last
+
+fn ask_for(tab: BrowserTab, request: Request) {
+  match request {
+    :drawing => tab.click("Fly me to it")
+    :anywhere => tab.click("Take me anywhere")
+    :typed_address => {
+      tab.type("Address", "B2".repeat(43))
+      tab.click("Go")
+    }
+    :return_to_the_last => {
+      tab.click("Take me anywhere")
+      tab.press("escape")
+      tab.press("up")
+      tab.click("Take me back")
+    }
+  }
+}
+
+test "however she asked for a flight, Back puts her at the start of the directions to its end" {
+  (request, has_landed) = (each(Request.all), each(false, true))
+  tab = open_museum()
+  ask_for(tab, request)
+  goal = printed(tab, ".summary")
+  if has_landed { tab.press("escape") } else { wait(1s) }
+  tab.back()
+  tab.press("escape")
+  listed = tab.texts(css(".legs li"))
+  expect printed(tab, ".summary") == goal
+
+  tab.click("This picture")
+  here = notation.read(shown_address(tab)) else panic("the label has an address")
+  expect not listed.is_empty()
+    and listed == legs(here, address_of(goal)).map(leg => {
+      "{leg.in_words()} to {notation.place_name(address_of(goal), leg.at)}"
+    })
 }
 
 test "asking for the picture that she's at brings her room back into sight" {
