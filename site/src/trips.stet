@@ -15,6 +15,10 @@ pub var latest: Trip? = none
 pub fn fly_to(address: Address) {
   if address == visit.here { return visit.return_to_room() }
   @latest = Trip { from: visit.here, to: address }
+  set_off(address)
+}
+
+fn set_off(address: Address) {
   panel.show(:directions)
   Window.scroll_into_view("halls")
   Window.focus("halls")
@@ -31,10 +35,15 @@ task follow_links {
   restart on router.url
 
   match links.linked_address() {
-    some(address) => if address != visit.here { fly_to(address) }
+    some(address) => if address != visit.here { follow_link(address) }
     none => {
       toasts.show("That link isn't the address of a picture.", kind: :warning)
       links.note_stroll(visit.here)
     }
   }
+}
+
+// Going back to where she set out keeps the directions, so that she can walk them.
+fn follow_link(address: Address) {
+  if @latest?.from == some(address) { set_off(address) } else { fly_to(address) }
 }

@@ -154,6 +154,21 @@ test "however she asked for a flight, Back puts her at the start of the directio
     })
 }
 
+test "on the way back the directions are all lit, and from their start she can fly again" {
+  tab = open_museum()
+  tab.click("The heart")
+  tab.click("Fly me to it")
+  tab.press("escape")
+  tab.back()
+  expect tab.is_visible("Going back to where you set out…") and tab.count(css(".legs .ahead")) == 0
+  tab.press("escape")
+  tab.click("Fly me there")
+  expect tab.is_visible("On our way…") and tab.count(css(".legs .ahead")) > 30
+  tab.press("escape")
+  wait(1s)
+  expect picture_in_front(tab) == Postcard.heart.picture()
+}
+
 test "asking for the picture that she's at brings her room back into sight" {
   tab = open_museum()
   tab.set_reduced_motion(true)

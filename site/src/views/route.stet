@@ -12,11 +12,11 @@ pub view Route() {
   if trips.latest is some(trip) {
     <Summary trip={trip}/>
     <p class="hint">
-      "Each line moves you by whole places of one size, starting with the largest."
+      "To walk it, press your browser's Back. Then, for each line, zoom to one level above the place that it names, and use the arrow keys."
     </p>
     <ol class="legs">
       for leg in legs(trip.from, trip.to) key leg.at {
-        <li class.ahead={is_ahead(leg)}>
+        <li class.ahead={is_ahead(leg, trip)}>
           <span>{leg.in_words()}</span>" to "<b>{place_name(trip.to, leg.at)}</b>
         </li>
       }
@@ -36,9 +36,12 @@ view Summary(trip: Trip) {
     <div>
       <p class="news" role="status">
         if visit.is_on_trip {
-          "On our way…"
+          if visit.here == trip.to { "On our way…" } else { "Going back to where you set out…" }
         } else if visit.here == trip.to {
           "Here it is. It has always hung here."
+        } else if visit.here == trip.from {
+          "You set out from here. "
+          <button class="link" on.click={trips.fly_to(trip.to)}>"Fly me there"</button>
         } else {
           "You've wandered off. "
           <button class="link" on.click={trips.fly_to(trip.to)}>"Take me back"</button>
@@ -52,4 +55,6 @@ view Summary(trip: Trip) {
 }
 
 // The legs light up as the flight comes down past their levels.
-fn is_ahead(leg: Leg) -> Bool { visit.is_on_trip and leg.at < visit.lowest_level_reached }
+fn is_ahead(leg: Leg, trip: Trip) -> Bool {
+  visit.is_on_trip and visit.here == trip.to and leg.at < visit.lowest_level_reached
+}
