@@ -64,6 +64,13 @@ test "the arrow keys work the tabs and the zoom bar, and don't also walk" {
   expect tab.value("Zoom") == "2" and tab.address() == "/"
 }
 
+test "+ zooms in, on a keyboard where it takes Shift" {
+  tab = open_museum()
+  tab.key_down("shift")
+  tab.press("+")
+  expect tab.value("Zoom") == "0"
+}
+
 test "each tab fits a phone" {
   tab = open_museum()
   tab.resize(360, 740)
