@@ -7,7 +7,8 @@ import ./visit
 
 pub type Request = walk(Heading) | zoom(by: Int) | see_room | see_favorite | skip | undo | redo
 
-pub const commands: List<Command<Request>> = [
+// The leaflet shows these.
+pub const listed: List<Command<Request>> = [
   Command { id: Request.walk(:left), label: "Go left", keys: "left" },
   Command { id: Request.walk(:right), label: "Go right", keys: "right" },
   Command { id: Request.walk(:up), label: "Go up", keys: "up" },
@@ -20,6 +21,10 @@ pub const commands: List<Command<Request>> = [
   Command { id: Request.undo, label: "Undo at the desk", keys: "mod+z" },
   Command { id: Request.redo, label: "Redo at the desk", keys: "mod+shift+z" },
 ]
+
+// On many keyboards + takes Shift, which makes it another shortcut.
+pub const commands: List<Command<Request>> =
+  listed + [Command { id: Request.zoom(-1), label: "Zoom in", keys: "shift+plus" }]
 
 pub fn run(request: Request) {
   match request {

@@ -21,7 +21,7 @@ pub view About(on.close) {
     <p>
       "Click a frame, a room or a sign to go there. Drag to stroll, and scroll or pinch to zoom."
     </p>
-    <shortcuts.Sheet commands={commands.commands}/>
+    <shortcuts.Sheet commands={commands.listed}/>
     <footer><button class="primary" on.click={on.close()}>"Back to the halls"</button></footer>
   </dialog.Dialog>
 }
