@@ -1,4 +1,4 @@
-import test_tabs { BrowserTab, css }
+import test_tabs { BrowserTab, css, role }
 import ../helpers { draw_line, open_museum, point_at_square, printed, shown_address }
 import ../rules/picture { Picture }
 import ../rules/postcards { Postcard }
@@ -83,4 +83,20 @@ test "the keyboard's square stops at the pad's edges, and a key redoes what was 
   expect black_squares(tab) == []
   tab.press("ctrl+shift+z")
   expect black_squares(tab) == [0]
+}
+
+test "a drawing is still on the pad after its tab has been closed" {
+  tab = open_museum()
+  draw_line(tab, (2, 1), (4, 1))
+  tab.close()
+  expect black_squares(open_museum()) == [18, 19, 20]
+}
+
+test "if the browser won't keep a drawing, she's told, and can still draw" {
+  tab = open_museum()
+  tab.set_storage_full(true)
+  tab.reload()
+  expect tab.texts(role(:alert)) == []
+  draw_line(tab, (2, 1), (4, 1))
+  expect tab.texts(role(:alert)).size == 1 and black_squares(tab) == [18, 19, 20]
 }
