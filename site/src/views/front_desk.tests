@@ -100,3 +100,39 @@ test "if the browser won't keep a drawing, she's told, and can still draw" {
   draw_line(tab, (2, 1), (4, 1))
   expect tab.texts(role(:alert)).size == 1 and black_squares(tab) == [18, 19, 20]
 }
+
+type Change = stroke | key | postcard | invert | clear | undo | redraw
+
+fn make(tab: BrowserTab, change: Change) {
+  match change {
+    :stroke => draw_line(tab, (2, 1), (4, 1))
+    :key => tab.press_in(css("#pad"), "space")
+    :postcard => tab.click("The heart")
+    :invert => tab.click("Invert")
+    :clear => tab.click("Clear")
+    :undo => tab.click("Undo")
+    :redraw => {
+      tab.click("This picture")
+      tab.click("Redraw it")
+    }
+  }
+}
+
+test "after any change, each tab reloads its own drawing, and a new tab has the latest" {
+  set_time_limit(120s)
+  change = each(Change.all)
+  (tab, other) = (open_museum(), open_museum())
+  tab.click("The boat")
+  tab.click("The teacup")
+  other.click("The invader")
+  make(tab, change)
+  latest = printed(tab, "#pad")
+  expect latest != Postcard.teacup.picture()
+
+  tab.reload()
+  other.reload()
+  expect printed(tab, "#pad") == latest and printed(other, "#pad") == Postcard.invader.picture()
+  tab.close()
+  other.close()
+  expect printed(open_museum(), "#pad") == latest
+}
