@@ -9,20 +9,30 @@ import ./rules/sketch { Brush, Cell, paint_line }
 // `before` is the drawing as it was, and `pointer` is the finger or the mouse that's drawing.
 data Stroke { pointer: Int, brush: Brush, last: Cell, before: Picture }
 
-// A drawing outlasts a reload. It's kept as its address, which loses nothing.
-live saved = storage.slot("drawing", "", area: :tab, shows_notice: false)
+// A drawing is kept as its address, which loses nothing. Each tab keeps its own for a reload, and a
+// new tab starts with the one that was changed last. One notice of a failure is enough.
+live saved_in_tab = storage.slot("drawing", "", area: :tab, shows_notice: false)
+live changed_last = storage.slot("latest_drawing", "")
 
-pub var drawing = saved_drawing() else Picture {}
+pub var drawing = saved_drawing()
 pub var is_mirrored = false
 pub var history = undo.History<Picture>.new()
 var stroke: Stroke? = none
 
-fn saved_drawing() -> Picture? { picture_at(try notation.read(@saved.value)) }
+fn saved_drawing() -> Picture {
+  address = notation.read(@saved_in_tab.value) else notation.read(@changed_last.value)
+    else return Picture {}
+  picture_at(address)
+}
 
 task save_drawing {
   restart on @drawing
 
-  @saved.set(notation.write(address_of(@drawing)))
+  written = notation.write(address_of(@drawing))
+
+  // This also runs as the page opens, which isn't a change.
+  if @drawing != saved_drawing() { @changed_last.set(written) }
+  @saved_in_tab.set(written)
 }
 
 pub fn toggle_mirror() { @is_mirrored = not @is_mirrored }

@@ -89,7 +89,13 @@ test "a drawing is still on the pad after its tab has been closed" {
   tab = open_museum()
   draw_line(tab, (2, 1), (4, 1))
   tab.close()
-  expect black_squares(open_museum()) == [18, 19, 20]
+  reopened = open_museum()
+  expect black_squares(reopened) == [18, 19, 20]
+
+  // It's now this tab's own, whatever is drawn in another.
+  open_museum().click("Clear")
+  reopened.reload()
+  expect black_squares(reopened) == [18, 19, 20]
 }
 
 test "if the browser won't keep a drawing, she's told, and can still draw" {
