@@ -142,3 +142,11 @@ test "after any change, each tab reloads its own drawing, and a new tab has the 
   other.close()
   expect printed(open_museum(), "#pad") == latest
 }
+
+test "a half-typed address is still there after a look at another tab of the panel" {
+  tab = open_museum()
+  tab.type("Address", "F6 C3 F6")
+  tab.click("This picture")
+  tab.click("Front desk")
+  expect tab.value("Address") == "F6 C3 F6"
+}
