@@ -150,3 +150,33 @@ test "a half-typed address is still there after a look at another tab of the pan
   tab.click("Front desk")
   expect tab.value("Address") == "F6 C3 F6"
 }
+
+type Errand = other_tab | flight | leaflet
+
+// It compares all that the desk shows, so it covers whatever is added there.
+test "the desk is as she left it when she comes back" {
+  errand = each(Errand.all)
+  tab = open_museum()
+  tab.set_reduced_motion(true)
+  tab.click("Mirror")
+  draw_line(tab, (2, 1), (4, 1))
+  tab.click("Invert")
+  tab.click("Undo")
+  tab.type("Address", "F6 C3 F6")
+  tab.click("Go")
+  left = (tab.screen(), printed(tab, "#pad"))
+  match errand {
+    :other_tab => tab.click("This picture")
+    :flight => {
+      tab.click("Take me anywhere")
+      tab.back()
+    }
+    :leaflet => {
+      tab.click("How it works")
+      tab.click("Back to the halls")
+    }
+  }
+
+  tab.click("Front desk")
+  expect (tab.screen(), printed(tab, "#pad")) == left
+}
