@@ -69,16 +69,18 @@ pub view FrontDesk() {
   <AddressForm/>
 }
 
-view AddressForm() {
-  var typed = ""
-  var is_refused = false
+// These aren't the form's own, since it goes whenever another tab of the panel is shown.
+var typed = ""
+var is_refused = false
 
+view AddressForm() {
   fn look_up() {
     address = notation.read_loosely(@typed) else {
       @is_refused = true
       return
     }
 
+    @typed = ""
     trips.fly_to(address)
   }
 

@@ -149,6 +149,12 @@ test "a half-typed address is still there after a look at another tab of the pan
   tab.click("This picture")
   tab.click("Front desk")
   expect tab.value("Address") == "F6 C3 F6"
+
+  // Once it has been used, the field is free for the next.
+  tab.type("Address", "F6".repeat(41) + "A1A1")
+  tab.click("Go")
+  tab.click("Front desk")
+  expect tab.value("Address") == ""
 }
 
 type Errand = other_tab | flight | leaflet
