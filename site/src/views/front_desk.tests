@@ -186,3 +186,16 @@ test "the desk is as she left it when she comes back" {
   tab.click("Front desk")
   expect (tab.screen(), printed(tab, "#pad")) == left
 }
+
+test "a stroke that Back cut short doesn't go on under a mouse with no button down" {
+  tab = open_museum()
+  tab.click("Take me anywhere")
+  tab.click("Front desk")
+  point_at_square(tab, 0, 0)
+  tab.pointer_down()
+  tab.back()
+  tab.pointer_up()
+  tab.click("Front desk")
+  point_at_square(tab, 9, 9)
+  expect black_squares(tab) == [0]
+}
