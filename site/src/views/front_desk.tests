@@ -199,3 +199,24 @@ test "a stroke that Back cut short doesn't go on under a mouse with no button do
   point_at_square(tab, 9, 9)
   expect black_squares(tab) == [0]
 }
+
+test "wherever she goes in mid-stroke, it ends with the button, and is one step to undo" {
+  errand = each(Errand.all)
+  tab = open_museum()
+  point_at_square(tab, 0, 0)
+  tab.pointer_down()
+  point_at_square(tab, 2, 0)
+  match errand {
+    :other_tab => tab.press_in("Front desk", "right")
+    :flight => tab.press_in("Take me anywhere", "enter")
+    :leaflet => tab.press_in("How it works", "enter")
+  }
+
+  tab.pointer_up()
+  tab.press("escape")
+  tab.click("Front desk")
+  point_at_square(tab, 9, 9)
+  expect black_squares(tab) == [0, 1, 2]
+  tab.click("Undo")
+  expect black_squares(tab) == [] and tab.is_disabled("Undo")
+}
