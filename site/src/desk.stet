@@ -61,7 +61,7 @@ pub fn end_stroke(pointer: Int) {
   if @stroke?.pointer == some(pointer) { end_any_stroke() }
 }
 
-fn end_any_stroke() {
+pub fn end_any_stroke() {
   if @stroke.take() is some(ended) { @history.record(ended.before) }
 }
 

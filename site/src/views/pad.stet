@@ -8,6 +8,9 @@ pub view Pad() {
   // The keyboard's square, which shows only while the keyboard is in use.
   var cursor = Cell { column: 7, row: 7 }
 
+  // If the pad went away in the middle of a stroke, it never heard the pointer lift.
+  task end_leftover_stroke { desk.end_any_stroke() }
+
   fn press_key(event: KeyEvent) {
     if event.ctrl or event.meta or event.alt { return }
     match event.key {
