@@ -27,3 +27,41 @@ test "on a phone, asking for the picture that she's at scrolls up to it" {
   museum.click("Fly me to it")
   expect is_in_sight(museum, "#halls", 700)
 }
+
+type Request = new_picture | own_picture | redraw | undo
+
+test "in any small window, what she asks for comes into sight" {
+  (width, height) = each((1280, 600), (844, 390), (390, 700), (667, 375))
+  museum = open_museum()
+  museum.set_reduced_motion(true)
+  museum.resize(width, height)
+  for request in Request.all {
+    museum.click("Front desk")
+    museum.click("The cat")
+    shown = match request {
+      :new_picture => {
+        museum.click("Take me anywhere")
+
+        // On a phone the panel is below the halls, which matter more.
+        expect width < 736 or is_in_sight(museum, ".summary", height)
+        museum.back()
+        "#halls"
+      }
+      :own_picture => {
+        museum.click("Fly me to it")
+        "#halls"
+      }
+      :redraw => {
+        museum.click("This picture")
+        museum.click("Redraw it")
+        "#pad"
+      }
+      :undo => {
+        museum.press_in("Take me anywhere", "ctrl+z")
+        "#pad"
+      }
+    }
+
+    expect (request, is_in_sight(museum, shown, height)) == (request, true)
+  }
+}
