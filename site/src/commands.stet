@@ -40,6 +40,6 @@ pub fn run(request: Request) {
 
 // The drawing isn't changed out of sight.
 fn at_desk(change: fn()) {
-  panel.show(:desk)
+  panel.show_pad()
   change()
 }

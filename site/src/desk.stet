@@ -20,7 +20,8 @@ pub var history = undo.History<Picture>.new()
 var stroke: Stroke? = none
 
 fn saved_drawing() -> Picture {
-  address = notation.read(@saved_in_tab.value) else notation.read(@changed_last.value)
+  address = notation.read(@saved_in_tab.value)
+    else notation.read(@changed_last.value)
     else return Picture {}
   picture_at(address)
 }

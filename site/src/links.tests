@@ -69,6 +69,7 @@ test "a picture can be taken to the desk, where it outlasts a reload" {
   tab = open_museum()
   tab.click("This picture")
   tab.click("Redraw it")
+  expect tab.is_focused(css("#pad"))
   tab.reload()
   expect printed(tab, "#pad") == Postcard.cat.picture()
 }

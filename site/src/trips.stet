@@ -13,17 +13,25 @@ pub data Trip { from: Address, to: Address }
 pub var latest: Trip? = none
 
 pub fn fly_to(address: Address) {
-  if address == visit.here { return visit.return_to_room() }
+  if address == visit.here {
+    show_halls()
+    return visit.return_to_room()
+  }
+
   @latest = Trip { from: visit.here, to: address }
   set_off(address)
 }
 
 fn set_off(address: Address) {
   panel.show(:directions)
-  Window.scroll_into_view("halls")
-  Window.focus("halls")
+  show_halls()
   links.note_trip(address)
   visit.take_off(address)
+}
+
+fn show_halls() {
+  Window.scroll_into_view("halls")
+  Window.focus("halls")
 }
 
 pub fn fly_anywhere() {
@@ -35,7 +43,7 @@ task follow_links {
   restart on router.url
 
   match links.linked_address() {
-    some(address) => if address != visit.here { follow_link(address) }
+    some(address) => if address != visit.here { await follow_link(address) }
     none => {
       toasts.show("That link isn't the address of a picture.", kind: :warning)
       links.note_stroll(visit.here)
@@ -43,7 +51,11 @@ task follow_links {
   }
 }
 
-// Going back to where she set out keeps the directions, so that she can walk them.
 fn follow_link(address: Address) {
+  // Going back to where she set out keeps the directions, so that she can walk them.
   if @latest?.from == some(address) { set_off(address) } else { fly_to(address) }
+
+  // Back puts the page's scroll where it was, which on a phone is down at the desk.
+  _ = await Window.next_frame()
+  Window.scroll_into_view("halls")
 }

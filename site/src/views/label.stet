@@ -48,7 +48,8 @@ pub view Label() {
 
 fn redraw(picture: Picture) {
   desk.replace_with(picture)
-  panel.show(:desk)
+  panel.show_pad()
+  Window.focus("pad")
 }
 
 view Neighbor(heading: Heading, own: Picture) {

@@ -14,6 +14,11 @@ var tab = Tab.desk
 
 pub fn show(chosen: Tab) { @tab = chosen }
 
+pub fn show_pad() {
+  show(:desk)
+  Window.scroll_into_view("pad")
+}
+
 pub view Panel() {
   <aside class="panel">
     <tabs.Tabs
@@ -25,7 +30,8 @@ pub view Panel() {
     >
       view label(item) { {item.title} }
     </tabs.Tabs>
-    <tabs.Panel id="panel" class="page">
+    // With a key, each tab opens at its top.
+    <tabs.Panel id="panel" class="page" key={@tab}>
       match @tab {
         :desk => <FrontDesk/>
         :picture => <Label/>

@@ -1,4 +1,4 @@
-import test_tabs { BrowserTab, css, role }
+import test_tabs { BrowserTab, css, role, wait }
 import ../helpers { open_museum }
 
 with test_tabs
@@ -44,7 +44,9 @@ test "in any small window, what she asks for comes into sight" {
 
         // On a phone the panel is below the halls, which matter more.
         expect width < 736 or is_in_sight(museum, ".summary", height)
+        expect is_in_sight(museum, "#halls", height)
         museum.back()
+        wait(1s)
         "#halls"
       }
       :own_picture => {
