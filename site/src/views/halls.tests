@@ -1,6 +1,12 @@
 import test_tabs { BrowserTab, TestColor, css, wait }
 import ../helpers { canvas_of, caption, frame_pixel, open_museum, outlined_frames, picture_on_wall }
+import ../rules/address { Spot }
+import ../rules/hanging { address_of }
+import ../rules/level
 import ../rules/postcards { Postcard }
+import ../space/camera { Camera }
+import ../space/point { middle_of }
+import ../space/stage { Stage }
 
 with test_tabs
 
@@ -152,4 +158,29 @@ test "pinching in on the visitor at the side of the stage leaves her where she i
   }
 
   expect caption(tab)[0] == "Room D" and tab.address() == "/"
+}
+
+// The canvas's box is 156 pixels high here.
+test "in a very low window, a click goes to the frame that's painted under it" {
+  tab = open_museum()
+  tab.resize(844, 220)
+  wait(1s)
+  click_at(tab, painted_middle(tab, "H2"))
+  expect tab.address().ends_with("H2")
+}
+
+// Where a frame of the cat's room appears, going by the canvas's own pixels and how they're
+// stretched to its box.
+fn painted_middle(tab: BrowserTab, frame: Str) -> (F64, F64) {
+  size = ["width", "height"].map(name => {
+    tab.attribute(css("#halls"), name)?.to_float() else panic("the canvas has a size")
+  })
+
+  stage = Stage { width: size[0], height: size[1] }
+  cat = address_of(Postcard.cat.picture())
+  spot = Spot { column: Int(frame[0] - 'A'), row: Int(frame[1] - '1') }
+  (x, y) = Camera.framing(cat, level.room, stage)
+    .pixel_of(middle_of(cat.with_spot(level.frame, spot), level.frame), stage)
+  box = canvas_of(tab)
+  (x * box.width / stage.width, y * box.height / stage.height)
 }
