@@ -9,9 +9,12 @@ pub const farthest_zoom = F64(level.museum)
 // It's in CSS pixels.
 pub data Stage { width: F64 = 900.0, height: F64 = 600.0 }
 
-// The scales below only shrink from one level to the next on a stage that has some size.
+// The scales below only shrink from one level to the next on a stage that has some size. A window
+// that has less room cuts the stage off.
+pub const least_side = 200.0
+
 pub fn Stage.new(width: F64, height: F64) -> Stage {
-  Stage { width: max(width, 200.0), height: max(height, 200.0) }
+  Stage { width: max(width, least_side), height: max(height, least_side) }
 }
 
 pub fn Stage.short_side(self) -> F64 { min(@width, @height) }

@@ -4,6 +4,7 @@ import extra/gestures
 import ../paint/scene { Painter, Scene }
 import ../pointing
 import ../rules/level
+import ../space/stage { least_side }
 import ../visit
 
 var pointers = gestures.Pointers.new()
@@ -23,6 +24,8 @@ pub view Halls() {
     role="img"
     tabindex="-1"
     aria-label="The halls of the museum"
+    style.min-width="{least_side}px"
+    style.min-height="{least_side}px"
     class.dragging={@pointers.count() > 0}
     on.mount={await animate(element)}
     on.pointerdown={if event.button == 0 { @pointers.press(event) }}

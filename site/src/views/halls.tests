@@ -160,7 +160,7 @@ test "pinching in on the visitor at the side of the stage leaves her where she i
   expect caption(tab)[0] == "Room D" and tab.address() == "/"
 }
 
-// The canvas's box is 156 pixels high here.
+// There are 156 pixels for the canvas here.
 test "in a very low window, a click goes to the frame that's painted under it" {
   tab = open_museum()
   tab.resize(844, 220)
