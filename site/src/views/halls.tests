@@ -203,3 +203,22 @@ fn painted_middle(tab: BrowserTab, frame: Str) -> (F64, F64) {
   box = canvas_of(tab)
   (x * box.width / stage.width, y * box.height / stage.height)
 }
+
+test "a click among the streaks, on the way back to her room, doesn't take her elsewhere" {
+  tab = open_museum()
+  tab.type("Zoom", "44")
+  wait(4s)
+  tab.click("My room")
+  wait(600ms)
+  click_at(tab, (200.0, 200.0))
+  expect tab.address() == "/" and caption(tab)[0] == "Room C"
+}
+
+test "Escape skips that flight too" {
+  tab = open_museum()
+  tab.type("Zoom", "44")
+  wait(4s)
+  tab.click("My room")
+  tab.press("escape")
+  expect caption(tab)[0] == "Room C"
+}
