@@ -222,3 +222,37 @@ test "Escape skips that flight too" {
   tab.press("escape")
   expect caption(tab)[0] == "Room C"
 }
+
+table LongFlight | first_zoom: Str | end: Str {
+  to_her_room    | "44"            | "Room C"
+  to_his_pick    | "44"            | "Room C"
+  zooming_in     | "44"            | "Frame H4"
+  zooming_out    | "1"             | "The whole museum"
+  to_a_drawing   | "1"             | "Room B"
+}
+
+test "however a long flight began, a click leaves it on course, and Escape lands it" {
+  flight = each(LongFlight.all)
+  tab = open_museum()
+  tab.type("Zoom", flight.first_zoom)
+  wait(4s)
+  match flight {
+    :to_her_room => tab.press("0")
+    :to_his_pick => tab.click("Show me")
+    :zooming_in => tab.type("Zoom", "0")
+    :zooming_out => tab.type("Zoom", "44")
+    :to_a_drawing => {
+      tab.click("The teacup")
+      tab.click("Fly me to it")
+    }
+  }
+
+  wait(400ms)
+  destination = tab.address()
+  tab.point_at(css("#halls"), 200.0, 200.0)
+  tab.pointer_down()
+  tab.pointer_up()
+  expect tab.address() == destination and caption(tab)[0] != flight.end
+  tab.press("escape")
+  expect tab.address() == destination and caption(tab)[0] == flight.end
+}
