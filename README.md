@@ -55,7 +55,7 @@ At run time, Stet checks each index, sum and conversion that it hasn't proved sa
 ## Choices that the brief left open
 
 - The page opens in the cat's room, and the front desk is always at hand.
-- The pointer can't break off a flight to a picture, but *Skip the flight* or Escape lands it. A long one takes about ten seconds, and shows streaks in place of the districts, which would strobe. If the device asks for reduced motion, the camera jumps.
+- The pointer can't break off a flight from the desk or a link, but *Skip the flight* lands it, and Escape lands any flight. A long one takes about ten seconds, and shows streaks in place of the districts, which would strobe. A click on the streaks does nothing. If the device asks for reduced motion, the camera jumps.
 - Up close, the visitor strolls along with a drag. Further out she stays where she is, unless you click a place, use the arrow keys, or zoom by the bar or a key while she's out of sight.
 - Each tab keeps its own drawing through a reload, and a new tab starts with the one that was changed last. So if two tabs are closed, only that one is kept. Undo doesn't outlast a reload.
 

@@ -17,7 +17,8 @@ pub fn target_at(x: F64, y: F64) -> Address? {
 // A click goes into a district or a room, and up to a frame. A second click on that frame goes
 // closer, or steps back.
 pub fn click(x: F64, y: F64) {
-  if visit.is_on_trip { return }
+  // While there are streaks, she can't see what she'd be picking.
+  if visit.is_on_trip or visit.warp > 0.0 { return }
   target = target_at(x, y) else return
   at = visit.camera.level()
   if at > level.room {

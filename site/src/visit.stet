@@ -56,7 +56,7 @@ pub live pin = @camera.pixel_of(middle_of(@here, level.frame), @stage)
 pub live is_off_stage = not @stage.has(@pin.0, @pin.1)
 
 pub fn go_to(address: Address, at: Level, haste: F64 = 1.0) {
-  end_trip()
+  if @is_on_trip { land() }
   stand_at(address)
   target = Camera.framing(address, at, @stage)
   @flight = Flight(@camera, target, @stage, haste)
@@ -70,8 +70,8 @@ pub fn take_off(address: Address) {
   @is_on_trip = @flight is not none
 }
 
-pub fn end_trip() {
-  if @is_on_trip { land() }
+pub fn skip_flight() {
+  if @is_moving { land() }
 }
 
 pub fn stand_at(address: Address) {

@@ -17,7 +17,7 @@ pub view GuideBar() {
       }
     </p>
     if visit.is_on_trip {
-      <button on.click={visit.end_trip()}>"Skip the flight"</button>
+      <button on.click={visit.skip_flight()}>"Skip the flight"</button>
     } else {
       <button on.click={visit.see_favorite()}>"Show me"</button>
     }
