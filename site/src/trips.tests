@@ -169,6 +169,20 @@ test "on the way back the directions are all lit, and from their start she can f
   expect picture_in_front(tab) == Postcard.heart.picture()
 }
 
+test "no part of the page says that she has arrived until she has" {
+  tab = open_museum()
+  tab.click("The heart")
+  tab.click("Fly me to it")
+  for has_landed in [false, true] {
+    tab.click("Front desk")
+    expect tab.is_visible("You're standing in front of it.") == has_landed
+    tab.click("Directions")
+    expect tab.is_visible("Here it is. It has always hung here.") == has_landed
+    expect tab.has_text(css(".guide-bar p"), "in your room") == has_landed
+    tab.press("escape")
+  }
+}
+
 test "asking for the picture that she's at brings her room back into sight" {
   tab = open_museum()
   tab.set_reduced_motion(true)
