@@ -48,7 +48,7 @@ pub view FrontDesk() {
   </button>
   <p class="hint whereabouts">
     if @address == visit.here {
-      "You're standing in front of it."
+      if visit.is_on_trip { "You're on your way to it." } else { "You're standing in front of it." }
     } else {
       "It hangs {amounts.distance(meters_between(visit.here, @address))} from you."
     }
