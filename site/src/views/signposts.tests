@@ -1,5 +1,9 @@
-import test_tabs { css, wait }
-import ../helpers { caption, open_museum }
+import test_tabs { BoundingBox, BrowserTab, css, wait }
+import ../helpers { canvas_of, caption, open_museum }
+import ../rules/address { Address, Spot }
+import ../space/camera { Camera }
+import ../space/point { middle_of }
+import ../space/stage { Stage }
 
 with test_tabs
 
@@ -46,4 +50,24 @@ test "further out, an arrow key goes by whole rooms, and then by whole wings" {
 test "the caption counts the squares that vary, at every level of district" {
   at = each(3..44)
   expect likeness_in(at).starts_with("They're alike in all but {10 + 6 * (at - 3)} squares.")
+}
+
+// Where the top of the highest pictures and the bottom of the lowest are, in the window.
+fn extent_of_pictures(tab: BrowserTab) -> (F64, F64) {
+  canvas = canvas_of(tab)
+  stage = Stage.new(canvas.width, canvas.height)
+  camera = Camera.framing(Address {}, level.room, stage)
+  top_left = Address {}.with_spot(level.frame, Spot { column: 0, row: 3 })
+  (_, highest) = camera.pixel_of(middle_of(top_left, level.frame), stage)
+  (_, lowest) = camera.pixel_of(middle_of(Address {}, level.frame), stage)
+  half = 8.0 * stage.scale(camera.zoom)
+  (canvas.y + highest - half, canvas.y + lowest + half)
+}
+
+fn bottom_of(box: BoundingBox) -> F64 { box.y + box.height }
+
+test "on a small laptop, the caption doesn't darken the top row of pictures" {
+  tab = open_museum()
+  tab.resize(1280, 600)
+  expect bottom_of(tab.bounding_box(css(".caption"))) <= extent_of_pictures(tab).0
 }
