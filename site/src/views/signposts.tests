@@ -71,3 +71,16 @@ test "on a small laptop, the caption doesn't darken the top row of pictures" {
   tab.resize(1280, 600)
   expect bottom_of(tab.bounding_box(css(".caption"))) <= extent_of_pictures(tab).0
 }
+
+// The heights are just those at which the pictures grow or the caption does, and so are tightest.
+test "in any window, a room's pictures are clear of the caption and the zoom bar" {
+  set_time_limit(120s)
+  width = each(360, 740, 1024, 1920)
+  tab = open_museum()
+  for height in [264, 328, 460, 497, 544, 545, 592, 697, 724, 856] {
+    tab.resize(width, height)
+    (top, bottom) = extent_of_pictures(tab)
+    expect bottom_of(tab.bounding_box(css(".caption"))) <= top
+    expect bottom <= tab.bounding_box(css(".zoom-bar")).y
+  }
+}
