@@ -22,7 +22,12 @@ pub fn Camera.framing(address: Address, at: Level, stage: Stage) -> Camera {
       / 2.0
     + 8.0
   (across, _) = middle.way_to(middle_of(address, level.frame))
-  Camera { middle: middle.moved(across.clamp(-slack, slack), 0.0), zoom }
+
+  // If the top row of pictures would be under the caption, it looks up, and loses some of the
+  // floor.
+  clear_above = (stage.height / 2.0 - stage.headroom()) / stage.scale(zoom)
+  up = max(plan.room_height / 2.0 - plan.pictures_top - clear_above, 0.0)
+  Camera { middle: middle.moved(across.clamp(-slack, slack), up), zoom }
 }
 
 // The level whose parts can be seen, which is the next one up soon after a zoom leaves a level.

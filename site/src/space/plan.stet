@@ -1,6 +1,7 @@
 // The building's measurements. The unit is one square of a picture.
 import ../rules/address { Spot }
 import ../rules/level { Level }
+import ../rules/picture { side }
 
 pub const units_per_meter = 16.0
 
@@ -13,6 +14,7 @@ pub const patch_width = 26
 pub const patch_height = 22
 pub const frames_left = 24.0
 pub const frames_top = 8.0
+pub const pictures_top = frames_top + F64(patch_height - side) / 2.0
 
 pub fn width_of(at: Level) -> F64 {
   match at {

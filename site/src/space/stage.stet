@@ -19,6 +19,12 @@ pub fn Stage.new(width: F64, height: F64) -> Stage {
 
 pub fn Stage.short_side(self) -> F64 { min(@width, @height) }
 
+// How much of its top the caption may cover. That's one line in a low window, as signposts.css
+// says.
+pub fn Stage.headroom(self) -> F64 {
+  if @height > 480.0 { 100.0 } else { 40.0 }
+}
+
 pub fn Stage.has(self, x: F64, y: F64) -> Bool { 0.0 <= x <= @width and 0.0 <= y <= @height }
 
 // The number of pixels to a unit of the plan.
