@@ -11,7 +11,7 @@ It's written in Stet, whose pages are experimental. It has been tried only in Ch
 
 ## Using it
 
-- **Draw** on the pad, or pick a postcard, and press *Fly me to it*. *Directions* lists the way. If you'd rather walk, Back returns you to its start and keeps the list. *Take me anywhere* shows what nearly all of the museum is like.
+- **Draw** on the pad, or pick a postcard, and press *Fly me to it*. *Directions* lists the way. If you'd rather walk, *Go to the start* or Back takes you to where it begins, and keeps the list. *Take me anywhere* shows what nearly all of the museum is like.
 - **Walk** with the arrow keys, by dragging, or by clicking a frame, a room or a sign.
 - **Zoom** with the wheel, a pinch, the zoom bar, or + and -. A district's sign shows the squares that all its pictures share, and is gray where they vary.
 - **The guide** pins a rosette on the most orderly picture in your room. *This picture* has the scores and his top five.

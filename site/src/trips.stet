@@ -22,6 +22,10 @@ pub fn fly_to(address: Address) {
   set_off(address)
 }
 
+pub fn return_to_start() {
+  if @latest is some(trip) { set_off(trip.from) }
+}
+
 fn set_off(address: Address) {
   panel.show(:directions)
   show_halls()

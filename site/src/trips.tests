@@ -169,6 +169,26 @@ test "on the way back the directions are all lit, and from their start she can f
   expect picture_in_front(tab) == Postcard.heart.picture()
 }
 
+// Here Back has made the latest trip, so another Back wouldn't undo it.
+test "a button goes to the start of the directions, even where Back wouldn't" {
+  tab = open_museum()
+  tab.set_reduced_motion(true)
+  for postcard in ["The heart", "The boat"] {
+    tab.click("Front desk")
+    tab.click(postcard)
+    tab.click("Fly me to it")
+  }
+
+  tab.back()
+  tab.back()
+  listed = tab.texts(css(".legs li"))
+  tab.click("Go to the start")
+  wait(1s)
+  expect picture_in_front(tab) == Postcard.heart.picture()
+  expect printed(tab, ".summary") == Postcard.cat.picture() and tab.texts(css(".legs li")) == listed
+  expect not tab.is_visible("Go to the start")
+}
+
 test "no part of the page says that she has arrived until she has" {
   tab = open_museum()
   tab.click("The heart")

@@ -12,7 +12,10 @@ pub view Route() {
   if trips.latest is some(trip) {
     <Summary trip={trip}/>
     <p class="hint">
-      "To walk it, press your browser's Back. Then, for each line, zoom to one level above the place that it names, and use the arrow keys."
+      "To walk a line, zoom to one level above the place that it names, and use the arrow keys. "
+      if visit.here != trip.from {
+        <button class="link" on.click={trips.return_to_start()}>"Go to the start"</button>
+      }
     </p>
     <ol class="legs">
       for leg in legs(trip.from, trip.to) key leg.at {
