@@ -56,6 +56,16 @@ pub spec fn Address.is_as_far_into(self, at: Level, other: Address) -> Bool {
   @across.agrees_below(bits_across(at), other.across) and @up.agrees_below(bits_up(at), other.up)
 }
 
+// Whether this address's place is the last of its level in that direction.
+pub spec fn Address.is_at_outer_wall(self, at: Level, heading: Heading) -> Bool {
+  match heading {
+    :left => @across.is_first(bits_across(at))
+    :right => @across.is_last(bits_across(at))
+    :up => @up.is_last(bits_up(at))
+    :down => @up.is_first(bits_up(at))
+  }
+}
+
 // The same spot in the next place of this level. It's none at the museum's outer wall.
 pub fn Address.next_place(self, at: Level, heading: Heading) -> Address? {
   claim if result is some(next) {
@@ -66,12 +76,7 @@ pub fn Address.next_place(self, at: Level, heading: Heading) -> Address? {
     if heading.upward == 0 { next.up == @up } else { next.across == @across }
   }
 
-  claim (result is none) == match heading {
-    :left => @across.is_first(bits_across(at))
-    :right => @across.is_last(bits_across(at))
-    :up => @up.is_last(bits_up(at))
-    :down => @up.is_first(bits_up(at))
-  }
+  claim (result is none) == @is_at_outer_wall(at, heading)
 
   match heading {
     :left => Address { ..self, across: try @across.previous(bits_across(at)) }

@@ -1,5 +1,5 @@
 // How to get from one frame to another.
-import ./address { Address, Heading, is_places_away }
+import ./address { Address, Heading, is_next_to, is_places_away }
 import ./count
 import ./level { Level, bits_across, bits_up }
 
@@ -14,6 +14,18 @@ pub data Leg { at: Level, across: Int, up: Int }
 pub fn after_arrow(here: Address, shown: Level, heading: Heading) -> Address? {
   claim never panics
   claim terminates
+
+  // Up close, a key never skips a picture.
+  claim if shown <= level.room and result is some(next) { is_next_to(here, heading, next) }
+
+  // Further out it goes by one room, and in a district by one of its parts.
+  claim if shown > level.room and result is some(next) {
+    stride = if shown <= level.wing { level.room } else { shown - 1 }
+    is_places_away(here, stride, heading.across, heading.upward, next)
+  }
+
+  // It's refused only in the outermost places, so it never sticks, and never wraps round.
+  claim (result is none) == here.is_at_outer_wall(level.part_shown(shown), heading)
 
   here.next_place(level.part_shown(shown), heading)
 }
