@@ -35,16 +35,30 @@ fn ring_difference(pen: Pen, here: Address, next: Address) {
   }
 }
 
-// The columns' letters go on the paneling, and the rows' numbers on the wall, as on a chessboard.
 pub fn paint_lettering(pen: Pen) {
   pen.font = "3.6px Georgia, serif"
   pen.text_align = :center
   pen.fill_style = "#e8d3a2"
+  for symbol in lettering() { pen.fill_text(symbol.text, symbol.x, symbol.y) }
+}
+
+data Symbol { text: Text, x: F64, y: F64 }
+
+// The columns' letters go on the paneling, and the rows' numbers on the wall, as on a chessboard.
+fn lettering() -> List<Symbol> {
+  var symbols = List<Symbol>()
   for spot in spots(level.frame) {
     (x, y) = plan.frame_middle(spot)
-    if spot.row == 0 { pen.fill_text(column_letter(spot.column), x, 104.0) }
-    if spot.column == 0 { pen.fill_text("{spot.row + 1}", x - 14.0, y + 1.2) }
+    if spot.row == 0 {
+      symbols.push(Symbol { text: column_letter(spot.column), x, y: 104.0 })
+    }
+
+    if spot.column == 0 {
+      symbols.push(Symbol { text: "{spot.row + 1}", x: x - 14.0, y: y + 1.2 })
+    }
   }
+
+  symbols
 }
 
 // A prize ribbon, such as a show would give.
