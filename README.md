@@ -9,13 +9,18 @@ A web page that hangs all 2²⁵⁶ black-and-white pictures of sixteen by sixte
 
 It's written in Stet, whose pages are experimental. It has been tried only in Chromium, and it needs Node 22.15 or later to build.
 
+## Open questions for the owner
+
+- **Should more than one drawing be kept?** Today one is, and Undo doesn't outlast a reload. So a drawing is gone once a postcard has replaced it and the page is reloaded, unless she has its link. A sketchbook of past drawings would keep them all.
+- **Should a diagonal or a turn count as symmetry?** Today only folding in half does, so a pinwheel gets no credit for its own kind.
+
 ## Using it
 
 - **Draw** on the pad, or pick a postcard, and press *Fly me to it*. *Directions* lists the way. If you'd rather walk, *Go to the start* or Back takes you to where it begins, and keeps the list. *Take me anywhere* shows what nearly all of the museum is like.
 - **Walk** with the arrow keys, by dragging, or by clicking a frame, a room or a sign.
 - **Zoom** with the wheel, a pinch, the zoom bar, or + and -. A district's sign shows the squares that all its pictures share, and is gray where they vary.
 - **The guide** pins a rosette on the most orderly picture in your room. *This picture* has the scores and his top five.
-- **Share** a picture by its link, since the page's address always has the one that you're at. Back undoes a flight.
+- **Share** a picture by its link, since the page's address follows you from frame to frame. Until you first move it's the site's bare address, which opens at the cat but can't be pasted at the desk. Back undoes a flight.
 
 ## How it's laid out
 
@@ -31,7 +36,7 @@ These are proved, for every picture and address. The proofs are about the functi
 - **Writing an address down loses nothing either.** Its 86 characters read back as the same address, and, once a pasted one has been tidied, no other text does. Its pairs are the spots of the places that it's in (notation.stet).
 - **The squares are taken from the middle outward,** and in reading order where they're equally far (hanging.stet). The rest of what keeps an old link working is only tested.
 - **Neighboring frames differ by exactly one square.** That holds along a wall and up and down it, and through doorways and ceilings (hanging.stet).
-- **Places have the sizes above, and a step goes exactly one place,** whether that's a frame, a room or a galaxy. It keeps your spot in the place, and is refused only at the outer wall (level.stet, address.stet).
+- **Places have the sizes above, and a step goes exactly one place,** whether that's a frame, a room or a galaxy. It keeps your spot in the place, and is refused only at the outer wall. An arrow key takes one such step: a frame up close, a room when a floor or a wing is showing, and one of a district's parts beyond that (level.stet, address.stet, directions.stet).
 - **The directions lead to the picture, from anywhere.** For each line, zoom to the level above it and press the arrows as often as it says. You never meet the outer wall, each line ends in the destination's own place of that level, and the last ends at its frame. The largest moves come first, and none is over seven places either way (directions.stet). Putting the lines into words is only tested.
 - **The guide ranks only the current room.** His ranking has each of its 32 pictures and no others. No picture comes before one that has a higher score, and those that tie are in reading order (guide.stet).
 - **His score measures symmetry and smoothness.** Symmetry is the share of pairs of squares that match when the picture is folded in half, each way, and smoothness is the share of touching pairs that match. They count equally. Full symmetry goes to just the pictures that are their own mirror image both ways, and full smoothness to just those of one color. A picture that's better in one way and no worse in the other never ranks lower (order.stet, guide.stet).
@@ -42,13 +47,14 @@ These are only tested.
 
 - **A link that has been shared keeps opening at the same picture.** rules/hanging.tests has the whole addresses of eight pictures, which between them pin every square. They were worked out apart from the page's code, and must never change.
 - The percents that are shown, and the places after the first. Tied pictures share a place.
-- Tidying a pasted address, which may be in lower case, have spaces or dashes, or be a whole link.
+- Tidying a pasted address, which may be in lower case, have spaces or hyphens, or be a whole link.
 - The distances and walking times. A picture is a meter wide.
-- Positions, the camera, the flights and the pad.
+- Positions, the camera, the flights, the keys and the pad, and that a drawing is kept.
+- That a room's pictures are clear of the caption and the zoom bar, in forty sizes of window, and that what you ask for is scrolled into sight, in four.
 - That the page gives the rules the right address. Page tests walk a list of directions by the keys, and follow the guide into other rooms. After each event in any page test, the figures and the rosette have to belong to the visitor's room (visit.stet).
 - All that's shown. Page tests read back the figures in the panel and, from the canvas, pictures in the visitor's room and in others, signs at six levels and in flight, the marks and the pin. The images that signs are drawn from are checked at every level. The tag under the pointer is checked as text before it's painted, and after that only by comparing one tag's pixels with another's.
 
-The people, the furniture, the lettering on the walls and the pin's label have only been looked at.
+The letters and numbers on the walls are checked as text and positions, before they're painted. The people, the furniture and the pin's label have only been looked at.
 
 At run time, Stet checks each index, sum and conversion that it hasn't proved safe. None of the proved rules rests on such a check.
 
