@@ -11,16 +11,25 @@ It's written in Stet, whose pages are experimental. It has been tried only in Ch
 
 ## Open questions for the owner
 
-- **Should more than one drawing be kept?** Today one is, and Undo doesn't outlast a reload. So a drawing is gone once a postcard has replaced it and the page is reloaded, unless she has its link. A sketchbook of past drawings would keep them all.
-- **Should a diagonal or a turn count as symmetry?** Today only folding in half does, so a pinwheel gets no credit for its own kind.
+- **Is asking for the picture at the last flight's start a "return"?** Today only Back, Forward, a link and *Go to the start* are. If she flies from the cat to the heart, and then asks the desk to fly her to the cat, the cat becomes the destination.
 
 ## Using it
 
-- **Draw** on the pad, or pick a postcard, and press *Fly me to it*. *Directions* lists the way. If you'd rather walk, *Go to the start* or Back takes you to where it begins, and keeps the list. *Take me anywhere* shows what nearly all of the museum is like.
+- **Draw** on the pad, or pick a postcard, and press *Fly me to it* or *Walk me there*. *Take me anywhere* shows what nearly all of the museum is like.
+- **Follow** the *Directions* with the arrow keys, or a line at a time by clicking the green mark, *Next* or N.
 - **Walk** with the arrow keys, by dragging, or by clicking a frame, a room or a sign.
 - **Zoom** with the wheel, a pinch, the zoom bar, or + and -. A district's sign shows the squares that all its pictures share, and is gray where they vary.
 - **The guide** pins a rosette on the most orderly picture in your room. *This picture* has the scores and his top five.
 - **Share** a picture by its link, since the page's address follows you from frame to frame. Until you first move it's the site's bare address, which opens at the cat but can't be pasted at the desk. Back undoes a flight.
+
+## Directions
+
+- **The destination** is set by *Walk me there*, which never moves you, and by any flight but a return to the last flight's start. It outlasts a reload in its own tab, and no link carries it. *Forget it* drops it.
+- **The list, the count and the mark belong to where you stand.** The one exception is that during a flight to the destination, and until you next move, the list is the way you were flown, with no count.
+- **The list is the shortest that keeps these promises:** larger places come first, no line goes over seven places either way, each ends in the destination's own place of its level, and floors have no line. Shortest means the fewest presses, then the fewest lines, then larger places sooner.
+- ***Show the way*** zooms to where the first line is walked: your room for a frame, your wing for a room, and otherwise one level above the place that it names. It never moves you.
+- **The mark** outlines and names the first line's place whenever that level is showing, but not in a flight. If the place is out of sight or covered, an arrow at the edge points to it and names it. Neither hides a square of a picture or a sign.
+- **Walking a whole line** shows the way for the next, or your room after the last. The arrow keys never change the zoom, and no walking adds to Back's history.
 
 ## How it's laid out
 
@@ -63,7 +72,8 @@ At run time, Stet checks each index, sum and conversion that it hasn't proved sa
 - The page opens in the cat's room, and the front desk is always at hand.
 - The pointer can't break off a flight from the desk or a link, but *Skip the flight* lands it, and Escape lands any flight. A long one takes about ten seconds, and shows streaks in place of the districts, which would strobe. A click on the streaks does nothing. If the device asks for reduced motion, the camera jumps.
 - Up close, the visitor strolls along with a drag. Further out she stays where she is, unless you click a place, use the arrow keys, or zoom by the bar or a key while she's out of sight.
-- Each tab keeps its own drawing through a reload, and a new tab starts with the one that was changed last. So if two tabs are closed, only that one is kept. Undo doesn't outlast a reload.
+- Only folding in half counts as symmetry, so a diagonal or a pinwheel gets no credit for its own kind.
+- One kept drawing is enough. Each tab keeps its own drawing through a reload, and a new tab starts with the one that was changed last. So if two tabs are closed, only that one is kept. Undo doesn't outlast a reload.
 
 ## The code
 
