@@ -95,12 +95,11 @@ test "going Back, and walking the listed directions with the arrow keys, ends at
     "1 right, 2 down to Annex G4",
     "2 left, 3 down to Galaxy F5",
     "1 left, 1 up to Wing D6",
-    "1 down to Floor 5",
-    "1 right to Room D",
+    "1 right, 1 down to Room D, Floor 5",
     "2 left, 1 down to Frame F3",
   ]
 
-  for i, zoom in ["44", "25", "4", "3", "2", "1"] {
+  for i, zoom in ["44", "25", "4", "3", "1"] {
     tab.type("Zoom", zoom)
     line = tab.texts(css(".legs li"))[i]
     for move in line.cut_text(" to ").0.split_text(", ") {
@@ -149,9 +148,8 @@ test "however she asked for a flight, Back puts her at the start of the directio
   tab.click("This picture")
   here = notation.read(shown_address(tab)) else panic("the label has an address")
   expect not listed.is_empty()
-    and listed == legs(here, address_of(goal)).map(leg => {
-      "{leg.in_words()} to {notation.place_name(address_of(goal), leg.at)}"
-    })
+    and listed == legs(here, address_of(goal))
+      .map(leg => { "{leg.in_words()} to {leg.stop_name(address_of(goal))}" })
 }
 
 test "on the way back the directions are all lit, and from their start she can fly again" {

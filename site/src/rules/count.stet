@@ -86,6 +86,23 @@ pub fn Count.previous(self, loose: Int) -> Count? {
   previous
 }
 
+// How many blocks further on `other` is. It's none if that's more than seven either way.
+pub fn Count.blocks_to(self, loose: Int, other: Count) -> Int? {
+  require 0 <= loose <= bit_count
+
+  spec exact = other.blocks(loose) - @blocks(loose)
+  claim if result is some(found) { found == exact }
+  claim (result is none) == (exact.abs() > 7)
+
+  var gap = 0
+  for index in reverse loose..bit_count {
+    gap = 2 * gap + (if other.bits[index] { 1 } else { 0 }) - (if @bits[index] { 1 } else { 0 })
+    if gap.abs() > 7 { return none }
+  }
+
+  gap
+}
+
 fn Count.flipped(self, first: Int, last: Int) -> Count {
   require 0 <= first <= last < bit_count
 

@@ -2,12 +2,15 @@
 import ./address { Address, Heading, is_next_to, is_places_away }
 import ./count
 import ./level { Level, bits_across, bits_up }
+import ./notation { place_name }
 
 part proofs/directions
 
 // A move by whole places of one level, which keeps your spot within them. It's to the right and up
 // where the numbers are positive.
-pub data Leg { at: Level, across: Int, up: Int }
+pub data Leg { at: Level, across: Places, up: Places }
+
+pub type Places = Int where -8 < it < 8
 
 // Where an arrow key takes the visitor while a place of level `shown` fills the stage. She goes by
 // frames in a room, and by larger steps when more is showing. It's none at the outer wall.
@@ -38,19 +41,47 @@ pub spec fn after_arrows(start: Address, shown: Level, heading: Heading, times: 
 
 // She zooms until the leg's places are the parts on the stage, and goes across and then up.
 pub spec fn after_leg(start: Address, leg: Leg) -> Address? {
-  shown = try Level.of(leg.at + 1)
+  if leg.at == level.museum { return none }
+  shown = leg.zoom()
   turn =
     try after_arrows(start, shown, if leg.across < 0 { :left } else { :right }, leg.across.abs())
   after_arrows(turn, shown, if leg.up < 0 { :down } else { :up }, leg.up.abs())
 }
 
 pub spec fn after_legs(start: Address, route: [Leg]) -> Address? {
-  last = route.last() else return start
-  after_leg(try after_legs(start, route[..route.size - 1]), last)
+  first = route.first() else return start
+  after_legs(try after_leg(start, first), route[1..])
 }
 
-// The longest moves come first, and a level that needs no move is left out. No leg leaves the
-// place of the next level up, so none can run into the outer wall.
+// Whether a route gets there and keeps the promises, by places that are smaller than `above`.
+spec fn is_way(from: Address, route: [Leg], to: Address, above: Level) -> Bool {
+  first = route.first() else return from == to
+  stop = after_leg(from, first) else return false
+  first.at < above
+    and first.at != level.floor
+    and 0 < max(first.across.abs(), first.up.abs()) < 8
+    and stop.shares(first.at, to)
+    and is_way(stop, route[1..], to, first.at)
+}
+
+spec fn effort(route: [Leg]) -> Int { route.sum(leg => leg.across.abs() + leg.up.abs()) }
+
+// Fewer presses win, then fewer legs, and then larger places sooner.
+spec fn is_as_good(route: [Leg], other: [Leg]) -> Bool {
+  if effort(route) != effort(other) { return effort(route) < effort(other) }
+  if route.size != other.size { return route.size < other.size }
+  if route.is_empty() { return true }
+  if route[0].at != other[0].at { return route[0].at > other[0].at }
+  is_as_good(route[1..], other[1..])
+}
+
+spec fn is_best_way(from: Address, route: [Leg], to: Address, above: Level) -> Bool {
+  is_way(from, route, to, above) and every other: [Leg] {
+    if is_way(from, other, to, above) { is_as_good(route, other) }
+  }
+}
+
+// The shortest directions. A leg may cross into a neighboring room or district.
 pub fn legs(from: Address, to: Address) -> List<Leg> {
   claim never panics
   claim terminates
@@ -65,20 +96,62 @@ pub fn legs(from: Address, to: Address) -> List<Leg> {
 
   claim every i in 1..result.size { result[i - 1].at > result[i].at }
   claim every leg in result { 0 < max(leg.across.abs(), leg.up.abs()) < 8 }
+  claim every leg in result { leg.at != level.floor }
+  claim is_best_way(from, result, to, level.museum)
 
-  var found = List<Leg>()
-  for at in reverse level.frame..level.museum {
-    // She's in the right place of this level, and as far into it as when she set out.
-    invariant after_legs(from, found) == some(from.moved_into(at, to))
+  // Where a leg leaves her depends only on its level, and not on the legs before it. So this has
+  // the best way onward after a leg of each level, from the smallest up.
+  var onward = List<List<Leg>>()
+  for at in level.frame..level.museum { onward.push(best_way(from.moved_into(at, to), to, onward)) }
 
-    (start, end) = (from.spot(at), to.spot(at))
-    proof a_leg_settles_its_level(from, to, at)
-    if start != end {
-      found.push(Leg { at, across: end.column - start.column, up: end.row - start.row })
+  best_way(from, to, onward)
+}
+
+// Tries a first leg of each level that there's a way onward from.
+fn best_way(from: Address, to: Address, onward: [List<Leg>]) -> List<Leg> {
+  require onward.size <= level.museum
+
+  var best: List<Leg>? = if from == to { List<Leg>() } else { none }
+  for at, rest in onward {
+    leg = leg_into(from, at, to) else continue
+    route = [leg] + rest
+
+    // In a tie, the larger place wins, since it's tried later.
+    if best is some(found) and (presses(found), found.size) < (presses(route), route.size) {
+      continue
     }
+
+    best = route
   }
 
-  found
+  best else panic("a leg within the place above is never too long")
+}
+
+// The leg that ends in the destination's place of this level, if one is needed and allowed.
+fn leg_into(from: Address, at: Level, to: Address) -> Leg? {
+  if at == level.floor { return none }
+  across = try from.across.blocks_to(bits_across(at), to.across)
+  up = try from.up.blocks_to(bits_up(at), to.up)
+  if across == 0 and up == 0 { none } else { Leg { at, across, up } }
+}
+
+pub fn presses(route: [Leg]) -> Int {
+  claim result == effort(route)
+
+  route.sum(leg => leg.across.abs() + leg.up.abs())
+}
+
+// The level that's shown while she walks it.
+pub fn Leg.zoom(self) -> Level {
+  require @at < level.museum
+
+  if @at == level.room { level.wing } else { @at + 1 }
+}
+
+// The name of the place that it ends in.
+pub fn Leg.stop_name(self, destination: Address) -> Text {
+  name = place_name(destination, @at)
+  if @at == level.room { "{name}, {place_name(destination, level.floor)}" } else { name }
 }
 
 pub fn Leg.in_words(self) -> Text {

@@ -2,7 +2,6 @@
 import ../rules/amounts
 import ../rules/directions { Leg, legs }
 import ../rules/hanging { picture_at }
-import ../rules/notation { place_name }
 import ../space/point { meters_between }
 import ../trips { Trip }
 import ../visit
@@ -20,7 +19,7 @@ pub view Route() {
     <ol class="legs">
       for leg in legs(trip.from, trip.to) key leg.at {
         <li class.ahead={is_ahead(leg, trip)}>
-          <span>{leg.in_words()}</span>" to "<b>{place_name(trip.to, leg.at)}</b>
+          <span>{leg.in_words()}</span>" to "<b>{leg.stop_name(trip.to)}</b>
         </li>
       }
     </ol>

@@ -1,30 +1,6 @@
 // Why the directions get there.
 part of directions
 
-// Once she's in the right place of the level above, one leg takes her to the right one of this.
-proof fn a_leg_settles_its_level(from: Address, to: Address, at: Level) {
-  require at < level.museum
-
-  spec start = from.spot(at)
-  spec end = to.spot(at)
-  claim after_leg(from.moved_into(at + 1, to), Leg {
-    at,
-    across: end.column - start.column,
-    up: end.row - start.row,
-  }) == some(from.moved_into(at, to))
-
-  here = from.moved_into(at + 1, to)
-  goal = from.moved_into(at, to)
-  turn = Address { ..here, across: goal.across }
-  (across, up) = (end.column - start.column, end.row - start.row)
-  count.blocks_differ_by_digits(here.across, goal.across, bits_across(at), bits_across(at + 1))
-
-  // The same goes for the count up.
-  count.blocks_differ_by_digits(here.up, goal.up, bits_up(at), bits_up(at + 1))
-  arrows_get_there(here, at, if across < 0 { :left } else { :right }, across.abs(), turn)
-  arrows_get_there(turn, at, if up < 0 { :down } else { :up }, up.abs(), goal)
-}
-
 // She can't meet the outer wall on the way to a place that's inside it.
 proof fn arrows_get_there(start: Address, at: Level, heading: Heading, times: Int, goal: Address) {
   require at < level.museum and times >= 0
