@@ -96,7 +96,10 @@ pub fn Count.blocks_to(self, loose: Int, other: Count) -> Int? {
 
   var gap = 0
   for index in reverse loose..bit_count {
+    invariant gap == other.blocks(index) - @blocks(index) and gap.abs() <= 7
+
     gap = 2 * gap + (if other.bits[index] { 1 } else { 0 }) - (if @bits[index] { 1 } else { 0 })
+    proof smaller_blocks_are_no_fewer(self, other, loose, index)
     if gap.abs() > 7 { return none }
   }
 

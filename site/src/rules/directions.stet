@@ -56,12 +56,17 @@ pub spec fn after_legs(start: Address, route: [Leg]) -> Address? {
 // Whether a route gets there and keeps the promises, by places that are smaller than `above`.
 spec fn is_way(from: Address, route: [Leg], to: Address, above: Level) -> Bool {
   first = route.first() else return from == to
-  stop = after_leg(from, first) else return false
-  first.at < above
-    and first.at != level.floor
-    and 0 < max(first.across.abs(), first.up.abs()) < 8
-    and stop.shares(first.at, to)
-    and is_way(stop, route[1..], to, first.at)
+  stop = after_line(from, first, to) else return false
+  first.at < above and is_way(stop, route[1..], to, first.at)
+}
+
+// Where a leg ends, if it may be a line of the directions to `to`.
+spec fn after_line(from: Address, leg: Leg, to: Address) -> Address? {
+  opaque
+
+  stop = try after_leg(from, leg)
+  is_allowed = leg.at != level.floor and 0 < max(leg.across.abs(), leg.up.abs()) < 8
+  if is_allowed and stop.shares(leg.at, to) { stop } else { none }
 }
 
 spec fn effort(route: [Leg]) -> Int { route.sum(leg => leg.across.abs() + leg.up.abs()) }
@@ -102,17 +107,63 @@ pub fn legs(from: Address, to: Address) -> List<Leg> {
   // Where a leg leaves her depends only on its level, and not on the legs before it. So this has
   // the best way onward after a leg of each level, from the smallest up.
   var onward = List<List<Leg>>()
-  for at in level.frame..level.museum { onward.push(best_way(from.moved_into(at, to), to, onward)) }
+  for at in level.frame..level.museum {
+    invariant onward.size == at and are_best_onward(from, onward, to)
 
-  best_way(from, to, onward)
+    proof the_ways_onward_stay_best(from, onward, to, at)
+    onward.push(best_way(from.moved_into(at, to), to, onward))
+  }
+
+  route = best_way(from, to, onward)
+  proof a_way_keeps_the_promises(from, route, to, level.museum)
+  route
+}
+
+// Any press that the first leg asks for, across or up, can be made, and leaves fewer to go.
+pub proof fn each_press_helps(from: Address, to: Address, heading: Heading) {
+  claim if legs(from, to).first() is some(first) and first.asks_for(heading) {
+    after_arrow(from, first.zoom(), heading) is some(next)
+      and effort(legs(next, to)) < effort(legs(from, to))
+  }
+
+  route = legs(from, to)
+  if route.first() is some(first) and first.asks_for(heading) {
+    a_press_leaves_a_way(from, route, to, heading)
+    if after_arrow(from, first.zoom(), heading) is some(next) {
+      prove is_as_good(legs(next, to), after_press(route, heading))
+    }
+  }
+}
+
+spec fn Leg.asks_for(self, heading: Heading) -> Bool {
+  match heading {
+    :left => @across < 0
+    :right => @across > 0
+    :up => @up > 0
+    :down => @up < 0
+  }
 }
 
 // Tries a first leg of each level that there's a way onward from.
 fn best_way(from: Address, to: Address, onward: [List<Leg>]) -> List<Leg> {
   require onward.size <= level.museum
+  proved require from.shares(onward.size, to) and are_best_onward(from, onward, to)
+  claim is_best_way(from, result, to, onward.size)
 
   var best: List<Leg>? = if from == to { List<Leg>() } else { none }
   for at, rest in onward {
+    invariant if best is some(found) {
+      is_best_way(from, found, to, at)
+    } else {
+      has_no_way(from, to, at)
+    }
+
+    proof if best is some(found) {
+      a_level_is_weighed(from, to, at, found, rest)
+    } else {
+      a_level_is_tried_first(from, to, at, rest)
+    }
+
     leg = leg_into(from, at, to) else continue
     route = [leg] + rest
 

@@ -83,3 +83,11 @@ proof fn more_bits_are_worth_more(a: [Bool], b: [Bool]) {
 
   if a.size > 0 { more_bits_are_worth_more(a[1..], b[1..]) }
 }
+
+proof fn smaller_blocks_are_no_fewer(a: Count, b: Count, low: Int, high: Int) {
+  require 0 <= low <= high <= bit_count
+  claim (b.blocks(low) - a.blocks(low)).abs() >= (b.blocks(high) - a.blocks(high)).abs()
+  decreases high - low
+
+  if low < high { smaller_blocks_are_no_fewer(a, b, low + 1, high) }
+}
