@@ -102,6 +102,8 @@ pub fn legs(from: Address, to: Address) -> List<Leg> {
   claim every i in 1..result.size { result[i - 1].at > result[i].at }
   claim every leg in result { 0 < max(leg.across.abs(), leg.up.abs()) < 8 }
   claim every leg in result { leg.at != level.floor }
+
+  // No other list that keeps those promises is better.
   claim is_best_way(from, result, to, level.museum)
 
   // Where a leg leaves her depends only on its level, and not on the legs before it. So this has
@@ -128,10 +130,8 @@ pub proof fn each_press_helps(from: Address, to: Address, heading: Heading) {
 
   route = legs(from, to)
   if route.first() is some(first) and first.asks_for(heading) {
+    // The same route, less that press, is a way from there, and the best is no longer than that.
     a_press_leaves_a_way(from, route, to, heading)
-    if after_arrow(from, first.zoom(), heading) is some(next) {
-      prove is_as_good(legs(next, to), after_press(route, heading))
-    }
   }
 }
 

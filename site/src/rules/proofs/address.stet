@@ -27,11 +27,3 @@ pub proof fn a_place_and_a_spot_settle_an_address(a: Address, b: Address, at: Le
   count.blocks_tell_counts_apart(a.across, b.across, bits_across(at))
   count.blocks_tell_counts_apart(a.up, b.up, bits_up(at))
 }
-
-pub proof fn a_place_has_one_position(a: Address, b: Address, at: Level) {
-  claim a.shares(at, b)
-    == (a.places_across(at) == b.places_across(at) and a.places_up(at) == b.places_up(at))
-
-  count.blocks_tell_counts_apart(a.across, b.across, bits_across(at))
-  count.blocks_tell_counts_apart(a.up, b.up, bits_up(at))
-}

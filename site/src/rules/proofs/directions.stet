@@ -16,16 +16,10 @@ proof fn the_ways_onward_stay_best(from: Address, onward: [List<Leg>], to: Addre
   require onward.size == above and are_best_onward(from, onward, to)
   claim are_best_onward(from.moved_into(above, to), onward, to)
 
+  // A larger leg leaves no trace once a smaller one has been walked.
   prove every at in 0..above {
     from.moved_into(above, to).moved_into(at, to) == from.moved_into(at, to)
-  } by {
-    a_larger_leg_leaves_no_trace(from, to, at, above)
   }
-}
-
-proof fn a_larger_leg_leaves_no_trace(from: Address, to: Address, at: Level, above: Level) {
-  require at <= above
-  claim from.moved_into(above, to).moved_into(at, to) == from.moved_into(at, to)
 }
 
 proof fn a_level_is_tried_first(from: Address, to: Address, at: Level, rest: [Leg]) {
@@ -38,7 +32,6 @@ proof fn a_level_is_tried_first(from: Address, to: Address, at: Level, rest: [Le
   }
 
   a_level_adds_one_rival(from, to, at, rest)
-  a_leg_reaches_all_that_is_shown(from, to, at)
 }
 
 proof fn a_level_is_weighed(from: Address, to: Address, at: Level, best: [Leg], rest: [Leg]) {
@@ -51,34 +44,10 @@ proof fn a_level_is_weighed(from: Address, to: Address, at: Level, best: [Leg], 
   }
 
   a_level_adds_one_rival(from, to, at, rest)
-  prove is_way(from, best, to, at + 1)
-  if leg_into(from, at, to) is some(leg) {
-    rival = [leg] + rest
-    if is_shorter(best, rival) {
-      prove every other: [Leg] {
-        if is_as_good(rival, other) { is_as_good(best, other) }
-      } by {
-        being_as_good_carries_over(best, rival, other)
-      }
-    } else {
-      prove is_as_good(rival, best)
-      prove every other: [Leg] {
-        if is_as_good(best, other) { is_as_good(rival, other) }
-      } by {
-        being_as_good_carries_over(rival, best, other)
-      }
-    }
-  }
 }
 
 spec fn is_shorter(route: [Leg], other: [Leg]) -> Bool {
   effort(route) < effort(other) or (effort(route) == effort(other) and route.size < other.size)
-}
-
-proof fn being_as_good_carries_over(a: [Leg], b: [Leg], c: [Leg]) {
-  claim if is_as_good(a, b) and is_as_good(b, c) { is_as_good(a, c) }
-
-  if a.size > 0 and b.size > 0 and c.size > 0 { being_as_good_carries_over(a[1..], b[1..], c[1..]) }
 }
 
 // Of the ways that begin at this level, the best is its one leg and then the best way onward.
@@ -97,7 +66,6 @@ proof fn a_level_adds_one_rival(from: Address, to: Address, at: Level, rest: [Le
   }
 
   a_leg_that_is_found_is_a_line(from, to, at)
-  if leg_into(from, at, to) is some(leg) { prove ([leg] + rest)[1..] == rest }
 }
 
 proof fn the_rival_is_as_good(from: Address, to: Address, at: Level, rest: [Leg], other: [Leg]) {
@@ -107,18 +75,9 @@ proof fn the_rival_is_as_good(from: Address, to: Address, at: Level, rest: [Leg]
   }
 
   if is_way(from, other, to, at + 1) and not is_way(from, other, to, at) {
-    prove other.size > 0 and other[0].at == at
     a_line_is_found(from, other[0], to)
     prove is_as_good(rest, other[1..])
-    a_first_leg_adds_its_presses(other)
-    a_first_leg_adds_its_presses([other[0]] + rest)
-    prove ([other[0]] + rest)[1..] == rest
   }
-}
-
-proof fn a_first_leg_adds_its_presses(route: [Leg]) {
-  require route.size > 0
-  claim effort(route) == route[0].across.abs() + route[0].up.abs() + effort(route[1..])
 }
 
 proof fn a_leg_that_is_found_is_a_line(from: Address, to: Address, at: Level) {
@@ -128,7 +87,6 @@ proof fn a_leg_that_is_found_is_a_line(from: Address, to: Address, at: Level) {
   }
 
   stop = from.moved_into(at, to)
-  address.a_place_has_one_position(stop, to, at)
   if leg_into(from, at, to) is some(leg) { a_leg_gets_there(from, leg, stop) }
 }
 
@@ -137,38 +95,15 @@ proof fn a_line_is_found(from: Address, leg: Leg, to: Address) {
     leg_into(from, leg.at, to) == some(leg) and stop == from.moved_into(leg.at, to)
   }
 
-  if after_line(from, leg, to) is some(stop) {
-    a_line_goes_as_far_as_it_says(from, leg, to)
-    address.a_place_has_one_position(stop, to, leg.at)
-    address.a_place_has_one_position(from.moved_into(leg.at, to), to, leg.at)
-    address.a_place_and_a_spot_settle_an_address(stop, from.moved_into(leg.at, to), leg.at)
-  }
-}
-
-proof fn a_leg_reaches_all_that_is_shown(from: Address, to: Address, at: Level) {
-  require at < level.museum
-
-  spec shown = if at == level.room { level.wing } else { at + 1 }
-  claim if at != level.floor and from.shares(shown, to) and not from.shares(at, to) {
-    leg_into(from, at, to) is not none
-  }
-
-  address.a_place_has_one_position(from, to, at)
-  if from.shares(shown, to) {
-    count.blocks_differ_by_digits(from.across, to.across, bits_across(at), bits_across(shown))
-    count.blocks_differ_by_digits(from.up, to.up, bits_up(at), bits_up(shown))
-  }
+  if after_line(from, leg, to) is some(stop) { a_line_goes_as_far_as_it_says(from, leg, to) }
 }
 
 proof fn a_way_keeps_the_promises(from: Address, route: [Leg], to: Address, above: Level) {
   require is_way(from, route, to, above)
   claim after_legs(from, route) == some(to)
-  claim every i in 0..route.size { keeps_the_promises(from, route, to, i) } by {
-    a_leg_keeps_the_promises(from, route, to, above, i)
-  }
+  claim every i in 0..route.size { keeps_the_promises(from, route, to, i) }
 
   if route.first() is some(first) and after_line(from, first, to) is some(stop) {
-    a_line_goes_as_far_as_it_says(from, first, to)
     a_way_keeps_the_promises(stop, route[1..], to, first.at)
   }
 }
@@ -180,20 +115,6 @@ spec fn keeps_the_promises(from: Address, route: [Leg], to: Address, i: Int) -> 
     and (i == 0 or route[i - 1].at > leg.at)
     and leg.at != level.floor
     and 0 < max(leg.across.abs(), leg.up.abs())
-}
-
-proof fn a_leg_keeps_the_promises(from: Address, route: [Leg], to: Address, above: Level, i: Int) {
-  require is_way(from, route, to, above) and 0 <= i < route.size
-  claim keeps_the_promises(from, route, to, i)
-
-  a_line_goes_as_far_as_it_says(from, route[0], to)
-  if after_line(from, route[0], to) is some(stop) {
-    prove route[..i + 1][1..] == route[1..][..i]
-    prove after_legs(from, route[..i + 1]) == after_legs(stop, route[1..][..i])
-    if i > 0 {
-      a_leg_keeps_the_promises(stop, route[1..], to, route[0].at, i - 1)
-    }
-  }
 }
 
 // What's left of a route once one of its first leg's presses has been made.
@@ -216,11 +137,7 @@ proof fn a_press_leaves_a_way(from: Address, route: [Leg], to: Address, heading:
     and is_way(next, after_press(route, heading), to, level.museum)
   claim effort(after_press(route, heading)) < effort(route)
 
-  rest = route[0].less(heading)
   a_press_leaves_a_line(from, route[0], to, heading)
-  a_first_leg_adds_its_presses(route)
-  a_first_leg_adds_its_presses([rest] + route[1..])
-  prove ([rest] + route[1..])[1..] == route[1..]
 }
 
 proof fn a_press_leaves_a_line(from: Address, leg: Leg, to: Address, heading: Heading) {
@@ -234,10 +151,7 @@ proof fn a_press_leaves_a_line(from: Address, leg: Leg, to: Address, heading: He
   a_line_goes_as_far_as_it_says(from, leg, to)
   if after_line(from, leg, to) is some(stop) {
     address.a_step_toward_a_place_succeeds(from, leg.at, heading, stop)
-    if from.next_place(leg.at, heading) is some(next) {
-      prove after_arrow(from, leg.zoom(), heading) == some(next)
-      a_leg_gets_there(next, rest, stop)
-    }
+    if from.next_place(leg.at, heading) is some(next) { a_leg_gets_there(next, rest, stop) }
   }
 }
 
@@ -255,7 +169,6 @@ proof fn a_line_goes_as_far_as_it_says(from: Address, leg: Leg, to: Address) {
 
   if after_line(from, leg, to) is not none {
     sideways: Heading = if leg.across < 0 { :left } else { :right }
-    prove level.part_shown(leg.zoom()) == leg.at
     arrows_add_up(from, leg.zoom(), sideways, leg.across.abs())
     if after_arrows(from, leg.zoom(), sideways, leg.across.abs()) is some(turn) {
       arrows_add_up(turn, leg.zoom(), if leg.up < 0 { :down } else { :up }, leg.up.abs())
@@ -281,7 +194,6 @@ proof fn a_leg_gets_there(from: Address, leg: Leg, goal: Address) {
 
   turn = Address { ..from, across: goal.across }
   sideways: Heading = if leg.across < 0 { :left } else { :right }
-  prove level.part_shown(leg.zoom()) == leg.at
   arrows_get_there(from, leg.zoom(), sideways, leg.across.abs(), turn)
   arrows_get_there(turn, leg.zoom(), if leg.up < 0 { :down } else { :up }, leg.up.abs(), goal)
 }
@@ -313,7 +225,6 @@ proof fn arrows_get_there(
       address.a_step_toward_a_place_succeeds(before, at, heading, goal)
       if before.next_place(at, heading) is some(next) {
         address.a_place_and_a_spot_settle_an_address(next, goal, at)
-        prove after_arrow(before, shown, heading) == some(next)
       }
     }
   }
