@@ -14,6 +14,30 @@ pub fn open_museum(address: Str = "/") -> BrowserTab {
   tab
 }
 
+// The camera jumps, so there's no flight to wait for.
+pub fn open_still_museum(address: Str = "/") -> BrowserTab {
+  tab = open_museum(address)
+  tab.set_reduced_motion(true)
+  tab
+}
+
+pub fn at_the_heart() -> BrowserTab {
+  tab = open_still_museum()
+  tab.click("The heart")
+  tab.click("Fly me to it")
+  tab
+}
+
+// The keys have spaces between them.
+pub fn press_all(tab: BrowserTab, keys: Str) {
+  for key in keys.words() { tab.press(key) }
+}
+
+pub fn lines(tab: BrowserTab) -> List<Text> { tab.texts(css(".legs li")) }
+
+// It's empty if no count is shown.
+pub fn to_go(tab: BrowserTab) -> Text { tab.texts(css(".count")).join("") }
+
 // Where the middle of a frame is on the canvas, when its room fills the stage. The frame is named
 // as the page names it, such as "C2".
 pub fn frame_pixel(canvas: BoundingBox, frame: Str) -> (F64, F64) {

@@ -1,16 +1,24 @@
 // Being flown to a picture, with directions.
 import router
+import storage
 import widgets/toasts
 import ./links
 import ./rules/address { Address }
 import ./rules/hanging { address_of }
+import ./rules/notation
 import ./rules/picture { Picture }
 import ./views/panel
 import ./visit
+import ./wayfinding
 
-pub data Trip { from: Address, to: Address }
+// Back's history outlasts a reload, so this has to as well. The destination reports any failure.
+live saved_start = storage.slot("flight_start", "", area: :tab, shows_notice: false)
 
-pub var latest: Trip? = none
+// Where the last flight began, not counting a return there.
+pub var start = notation.read(@saved_start.value)
+
+// Where the last flight ended, even if it was a return.
+pub var last_stop: Address? = none
 
 pub fn fly_to(address: Address) {
   if address == visit.here {
@@ -18,15 +26,18 @@ pub fn fly_to(address: Address) {
     return visit.return_to_room()
   }
 
-  @latest = Trip { from: visit.here, to: address }
+  @start = visit.here
+  @saved_start.set(notation.write(visit.here))
+  wayfinding.head_for(address)
   set_off(address)
 }
 
 pub fn return_to_start() {
-  if @latest is some(trip) { set_off(trip.from) }
+  if @start is some(start) { set_off(start) }
 }
 
 fn set_off(address: Address) {
+  @last_stop = address
   panel.show(:directions)
   show_halls()
   links.note_trip(address)
@@ -56,8 +67,8 @@ task follow_links {
 }
 
 fn follow_link(address: Address) {
-  // Going back to where she set out keeps the directions, so that she can walk them.
-  if @latest?.from == some(address) { set_off(address) } else { fly_to(address) }
+  // Going back to where she set out keeps the destination, so that she can walk there.
+  if @start == some(address) { set_off(address) } else { fly_to(address) }
 
   // Back puts the page's scroll where it was, which on a phone is down at the desk.
   _ = await Window.next_frame()

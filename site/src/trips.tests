@@ -69,11 +69,11 @@ test "the directions to a near relative are short, and right" {
   destination = printed(tab, ".summary")
   tab.press("down")
 
-  // Wandering off leaves the directions as they were.
-  expect tab.texts(css(".legs li")) == ["7 left to Frame A4"]
+  // Wandering off keeps the destination, and the directions come along.
+  expect tab.texts(css(".legs li")) == ["1 up to Frame A4"]
   expect printed(tab, ".summary") == destination
   tab.press("right")
-  expect tab.is_visible("It's 11 meters from where you set out, or 8 seconds on foot.")
+  expect tab.is_visible("It's 2 meters from you, or 2 seconds on foot.")
   tab.press("left")
   tab.click("Take me back")
   expect tab.texts(css(".legs li")) == ["1 up to Frame A4"]
@@ -91,7 +91,8 @@ test "going Back, and walking the listed directions with the arrow keys, ends at
   tab.type("Address", goal)
   tab.click("Go")
   tab.back()
-  expect tab.texts(css(".legs li")) == [
+  listed = tab.texts(css(".legs li"))
+  expect listed == [
     "1 right, 2 down to Annex G4",
     "2 left, 3 down to Galaxy F5",
     "1 left, 1 up to Wing D6",
@@ -101,8 +102,8 @@ test "going Back, and walking the listed directions with the arrow keys, ends at
 
   for i, zoom in ["44", "25", "4", "3", "1"] {
     tab.type("Zoom", zoom)
-    line = tab.texts(css(".legs li"))[i]
-    for move in line.cut_text(" to ").0.split_text(", ") {
+    expect tab.texts(css(".legs li")) == listed[i..]
+    for move in listed[i].cut_text(" to ").0.split_text(", ") {
       (count, key) = move.cut(' ')
       for _ in 0..(count.to_int() else 0) { tab.press_in(css("#halls"), key else "") }
     }

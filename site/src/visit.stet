@@ -31,6 +31,9 @@ pub var warp = 0.0
 // nowhere.
 pub var is_on_trip = false
 
+// Where the trip that brought her here began. It's none once she has moved.
+pub var flown_from: Address? = none
+
 // The figures and the marks on the canvas are never left behind in another room.
 tested claim @cast.here == @here and @cast.favorite == @favorite.address
 
@@ -66,7 +69,9 @@ pub fn go_to(address: Address, at: Level, haste: F64 = 1.0) {
 pub fn take_off(address: Address) {
   // A change of mind in midair sets off from where the camera is.
   @is_on_trip = false
+  from = @here
   go_to(address, level.room)
+  @flown_from = from
   @is_on_trip = @flight is not none
 }
 
@@ -75,6 +80,7 @@ pub fn skip_flight() {
 }
 
 pub fn stand_at(address: Address) {
+  if address != @here { @flown_from = none }
   @here = address
   links.note_stroll(address)
   @cast.move_to(address, @favorite.address)

@@ -1,28 +1,20 @@
-// The directions for the latest trip.
+// The directions to the destination.
+import ../rules/address { Address }
 import ../rules/amounts
-import ../rules/directions { Leg, legs }
+import ../rules/directions { Leg, legs, presses }
 import ../rules/hanging { picture_at }
 import ../space/point { meters_between }
-import ../trips { Trip }
+import ../trips
 import ../visit
+import ../wayfinding
 import ./print { Print }
 
 pub view Route() {
-  if trips.latest is some(trip) {
-    <Summary trip={trip}/>
-    <p class="hint">
-      "To walk a line, zoom to one level above the place that it names, and use the arrow keys. "
-      if visit.here != trip.from {
-        <button class="link" on.click={trips.return_to_start()}>"Go to the start"</button>
-      }
-    </p>
-    <ol class="legs">
-      for leg in legs(trip.from, trip.to) key leg.at {
-        <li class.ahead={is_ahead(leg, trip)}>
-          <span>{leg.in_words()}</span>" to "<b>{leg.stop_name(trip.to)}</b>
-        </li>
-      }
-    </ol>
+  if wayfinding.destination is some(to) {
+    <Summary to={to}/>
+    <Controls/>
+    <Length to={to}/>
+    <Lines to={to}/>
   } else {
     <p class="empty">
       "Draw something at the front desk and ask to be flown there. The directions will be here, in case you'd rather walk."
@@ -30,33 +22,64 @@ pub view Route() {
   }
 }
 
-view Summary(trip: Trip) {
-  meters = meters_between(trip.from, trip.to)
-
+view Summary(to: Address) {
   <div class="summary">
-    <div class="framed"><Print picture={picture_at(trip.to)}/></div>
-    <div>
-      <p class="news" role="status">
+    <div class="framed"><Print picture={picture_at(to)}/></div>
+    <div role="status">
+      <p class="news">
         if visit.is_on_trip {
-          if visit.here == trip.to { "On our way…" } else { "Going back to where you set out…" }
-        } else if visit.here == trip.to {
+          if visit.here == to { "On our way…" } else { "Going back to where you set out…" }
+        } else if visit.here == to {
           "Here it is. It has always hung here."
-        } else if visit.here == trip.from {
-          "You set out from here. "
-          <button class="link" on.click={trips.fly_to(trip.to)}>"Fly me there"</button>
-        } else {
+        } else if trips.last_stop == some(to) {
           "You've wandered off. "
-          <button class="link" on.click={trips.fly_to(trip.to)}>"Take me back"</button>
+          <button class="link" on.click={trips.fly_to(to)}>"Take me back"</button>
+        } else {
+          if trips.start == some(visit.here) { "You set out from here. " } else { "This is the way. " }
+          <button class="link" on.click={trips.fly_to(to)}>"Fly me there"</button>
         }
       </p>
-      <p class="length">
-        "It's {amounts.distance(meters)} from where you set out, or {amounts.walking_time(meters)} on foot."
-      </p>
+      if visit.here != to { <p class="count">{count_of(wayfinding.legs_to_go)}</p> }
     </div>
   </div>
 }
 
+fn count_of(route: [Leg]) -> Text {
+  "{route.size.with_noun("line", "lines")}, {presses(route).with_noun("press", "presses")} to go"
+}
+
+view Controls() {
+  <div class="controls">
+    <button on.click={wayfinding.forget()}>"Forget it"</button>
+  </div>
+}
+
+view Length(to: Address) {
+  meters = meters_between(wayfinding.flown_from else visit.here, to)
+  origin = if wayfinding.flown_from is none { "you" } else { "where you set out" }
+
+  <p class="length">
+    <span>"It's {amounts.distance(meters)} from {origin}, or {amounts.walking_time(meters)} on foot."</span>
+    if trips.start is some(start) and start != visit.here {
+      " "
+      <button class="link" on.click={trips.return_to_start()}>"Go to the start"</button>
+    }
+  </p>
+}
+
+view Lines(to: Address) {
+  live route = if wayfinding.flown_from is some(from) { legs(from, to) } else { wayfinding.legs_to_go }
+
+  <ol class="legs">
+    for leg in @route key leg.at {
+      <li class.ahead={is_ahead(leg, to)}>
+        <span>{leg.in_words()}</span>" to "<b>{leg.stop_name(to)}</b>
+      </li>
+    }
+  </ol>
+}
+
 // The legs light up as the flight comes down past their levels.
-fn is_ahead(leg: Leg, trip: Trip) -> Bool {
-  visit.is_on_trip and visit.here == trip.to and leg.at < visit.lowest_level_reached
+fn is_ahead(leg: Leg, to: Address) -> Bool {
+  visit.is_on_trip and visit.here == to and leg.at < visit.lowest_level_reached
 }
