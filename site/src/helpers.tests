@@ -28,6 +28,13 @@ pub fn at_the_heart() -> BrowserTab {
   tab
 }
 
+pub fn on_the_way_to_the_heart() -> BrowserTab {
+  tab = open_still_museum()
+  tab.click("The heart")
+  tab.click("Walk me there")
+  tab
+}
+
 // The keys have spaces between them.
 pub fn press_all(tab: BrowserTab, keys: Str) {
   for key in keys.words() { tab.press(key) }

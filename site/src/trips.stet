@@ -22,7 +22,7 @@ pub var last_stop: Address? = none
 
 pub fn fly_to(address: Address) {
   if address == visit.here {
-    show_halls()
+    panel.show_halls()
     return visit.return_to_room()
   }
 
@@ -39,14 +39,9 @@ pub fn return_to_start() {
 fn set_off(address: Address) {
   @last_stop = address
   panel.show(:directions)
-  show_halls()
+  panel.show_halls()
   links.note_trip(address)
   visit.take_off(address)
-}
-
-fn show_halls() {
-  Window.scroll_into_view("halls")
-  Window.focus("halls")
 }
 
 pub fn fly_anywhere() {

@@ -61,7 +61,11 @@ pub live is_off_stage = not @stage.has(@pin.0, @pin.1)
 pub fn go_to(address: Address, at: Level, haste: F64 = 1.0) {
   if @is_on_trip { land() }
   stand_at(address)
-  target = Camera.framing(address, at, @stage)
+  aim_camera(at, haste)
+}
+
+fn aim_camera(at: Level, haste: F64) {
+  target = Camera.framing(@here, at, @stage)
   @flight = Flight(@camera, target, @stage, haste)
   if Window.matches_media("(prefers-reduced-motion: reduce)") { land() }
 }
@@ -99,11 +103,17 @@ pub fn zoom_to(at: Int) {
   hurry_to(if is_left_behind { @here.moved_into(@part_shown, @in_view) } else { @here }, target)
 }
 
-pub fn return_to_room() { hurry_to(@here, level.room) }
+pub fn return_to_room() { show_her_place(level.room) }
 
-fn hurry_to(address: Address, at: Level) {
-  go_to(address, at, haste: if (F64(at) - @camera.zoom).abs() > 3.0 { 4.0 } else { 1.3 })
+// Only the camera moves, wherever it has been left.
+pub fn show_her_place(at: Level) {
+  if @is_on_trip { land() }
+  aim_camera(at, haste_for(at))
 }
+
+fn hurry_to(address: Address, at: Level) { go_to(address, at, haste: haste_for(at)) }
+
+fn haste_for(at: Level) -> F64 { if (F64(at) - @camera.zoom).abs() > 3.0 { 4.0 } else { 1.3 } }
 
 // Puts the camera where a gesture has taken it.
 pub fn steer(steered: Camera) {

@@ -2,7 +2,9 @@
 import storage
 import ./rules/address { Address }
 import ./rules/directions { Leg, legs }
+import ./rules/level
 import ./rules/notation
+import ./views/panel
 import ./visit
 
 live saved = storage.slot("destination", "", area: :tab)
@@ -23,4 +25,24 @@ pub fn head_for(address: Address) {
 pub fn forget() {
   @destination = none
   @saved.set("")
+}
+
+pub fn ask_the_way(address: Address) {
+  // Asking for directions never moves her.
+  claim visit.stand_at never called
+
+  head_for(address)
+  panel.show(:directions)
+  show_the_way()
+}
+
+pub fn show_the_way() {
+  claim visit.stand_at never called
+
+  panel.show_halls()
+  zoom_to_first_leg()
+}
+
+fn zoom_to_first_leg() {
+  visit.show_her_place(@legs_to_go.first()?.zoom() else level.room)
 }

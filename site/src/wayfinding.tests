@@ -1,5 +1,8 @@
 import test_tabs { BrowserTab, css, wait }
-import ./helpers { at_the_heart, lines, open_still_museum, press_all, printed, to_go }
+import ./helpers {
+  at_the_heart, caption, lines, on_the_way_to_the_heart, open_still_museum, press_all, printed,
+  to_go,
+}
 import ./rules/postcards { Postcard }
 
 with test_tabs
@@ -86,4 +89,104 @@ test "there are directions even if they can't be saved" {
   tab.click("Fly me to it")
   tab.back()
   expect to_go(tab) == "38 lines, 222 presses to go"
+}
+
+test "Walk me there shows the way without moving her, and the keys then walk it at that zoom" {
+  set_time_limit(120s)
+  tab = on_the_way_to_the_heart()
+  expect tab.address() == "/" and caption(tab)[0] == "Eternity F6"
+  expect to_go(tab) == "38 lines, 222 presses to go"
+    and lines(tab)[0] == "1 left, 1 down to Aeon C3"
+  expect lines(tab)[35..]
+    == ["4 left, 3 up to Wing A8", "2 left, 2 up to Room A, Floor 8", "7 left to Frame A4"]
+  tab.press("right")
+  expect to_go(tab) == "38 lines, 223 presses to go"
+    and lines(tab)[0] == "2 left, 1 down to Aeon C3"
+  press_all(tab, "left left down")
+  expect to_go(tab) == "37 lines, 220 presses to go"
+    and lines(tab)[0] == "3 right, 3 up to Reverie F6"
+  expect caption(tab)[0] == "Eternity F6"
+  tab.click("Show the way")
+  expect caption(tab)[0] == "Aeon C3"
+  tab.press("up")
+  expect lines(tab)[0] == "3 right, 2 up to Reverie F6"
+}
+
+test "Show the way brings the camera back to her, however far it has been dragged" {
+  (keys, shown) = each(("down", "Room A"), ("- down", "Wing A8"), ("- - - down", "Quarter A8"))
+  tab = at_the_heart()
+  press_all(tab, keys)
+  place = tab.address()
+  tab.type("Zoom", "6")
+  tab.point_at(css("#halls"), 900.0, 300.0)
+  tab.pointer_down()
+  tab.point_at(css("#halls"), 20.0, 300.0)
+  tab.pointer_up()
+  tab.click("Show the way")
+  expect tab.address() == place and caption(tab)[0] == shown
+}
+
+test "Walk me there leaves the flight's start and Back's history alone" {
+  tab = at_the_heart()
+  heart = tab.address()
+  for postcard in ["The cat", "The boat"] {
+    tab.click("Front desk")
+    tab.click(postcard)
+    tab.click("Walk me there")
+  }
+
+  expect tab.address() == heart
+  tab.back()
+  expect tab.address() == "/" and printed(tab, ".summary") == Postcard.boat.picture()
+
+  direct = open_still_museum()
+  direct.click("The boat")
+  direct.click("Walk me there")
+  expect to_go(tab) != "" and (to_go(tab), lines(tab)) == (to_go(direct), lines(direct))
+}
+
+test "a return that ends at the destination lists the way that she was flown" {
+  tab = at_the_heart()
+  tab.click("Front desk")
+  tab.click("The cat")
+  tab.click("Walk me there")
+  before = lines(tab)
+  tab.back()
+  expect tab.is_visible(arrived) and to_go(tab) == "" and lines(tab) == before
+}
+
+test "the keys still walk after Forget it has taken its own button away" {
+  tab = at_the_heart()
+  tab.click("Forget it")
+  tab.press("down")
+  expect tab.address().ends_with("A8A3")
+}
+
+test "the arrow keys walk from one corner of the museum to the other, a press at a time" {
+  set_time_limit(300s)
+  tab = open_still_museum()
+  tab.resize(800, 300)
+  tab.type("Address", "{"H8".repeat(41)}D8H4")
+  tab.click("Go")
+  tab.click("Front desk")
+  tab.click("Invert")
+  tab.click("Walk me there")
+  listed = lines(tab)
+  expect to_go(tab) == "43 lines, 594 presses to go" and listed[0] == "7 left, 7 down to Annex A1"
+  expect listed[41..] == ["3 left, 7 down to Room A, Floor 1", "7 left, 3 down to Frame A1"]
+  for i, line in listed {
+    expect lines(tab) == listed[i..]
+    tab.click("Show the way")
+    press_line(tab, line)
+    expect not tab.is_visible("That's the museum's outer wall. There are no more pictures.")
+  }
+
+  expect tab.is_visible(arrived)
+}
+
+fn press_line(tab: BrowserTab, line: Str) {
+  for move in line.cut_text(" to ").0.split_text(", ") {
+    (count, key) = move.cut(' ')
+    for _ in 0..(count.to_int() else 0) { tab.press(key else "") }
+  }
 }

@@ -5,7 +5,8 @@
 .postcards button { box-sizing: content-box; width: 32px; padding: 0; border: 5px solid var(--paper); border-radius: 2px; }
 .postcards button:hover { outline: 2px solid var(--gold); }
 
-.fly { height: 2.75rem; font-size: 1rem; }
+.ways { display: flex; flex-wrap: wrap; gap: 0.5rem; }
+.ways button { flex: auto; height: 2.75rem; padding-inline: 0.5rem; font-size: 0.95rem; }
 .whereabouts { margin-top: -0.35rem; text-align: center; }
 
 form { display: grid; grid-template-columns: minmax(0, 1fr) auto; gap: 0.5rem; }

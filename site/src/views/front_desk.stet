@@ -10,6 +10,7 @@ import ../rules/sketch { inverted }
 import ../space/point { meters_between }
 import ../trips
 import ../visit
+import ../wayfinding
 import ./pad { Pad }
 import ./print { Print }
 
@@ -43,9 +44,14 @@ pub view FrontDesk() {
     />
     <Tool label="Clear" icon={icons.eraser} on.click={desk.replace_with(Picture {})}/>
   </div>
-  <button class="primary fly" on.click={trips.fly_to(@address)}>
-    <Icon name={icons.send}/>"Fly me to it"
-  </button>
+  <div class="ways">
+    <button class="primary" on.click={trips.fly_to(@address)}>
+      <Icon name={icons.send}/>"Fly me to it"
+    </button>
+    <button on.click={wayfinding.ask_the_way(@address)}>
+      <Icon name={icons.footprints}/>"Walk me there"
+    </button>
+  </div>
   <p class="hint whereabouts">
     if @address == visit.here {
       if visit.is_on_trip { "You're on your way to it." } else { "You're standing in front of it." }

@@ -19,6 +19,12 @@ pub fn show_pad() {
   Window.scroll_into_view("pad")
 }
 
+// With the focus there, the arrow keys walk.
+pub fn show_halls() {
+  Window.scroll_into_view("halls")
+  Window.focus("halls")
+}
+
 pub view Panel() {
   <aside class="panel">
     <tabs.Tabs

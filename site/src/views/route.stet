@@ -17,7 +17,7 @@ pub view Route() {
     <Lines to={to}/>
   } else {
     <p class="empty">
-      "Draw something at the front desk and ask to be flown there. The directions will be here, in case you'd rather walk."
+      "Draw something at the front desk and ask to be flown or walked there. The directions will be here."
     </p>
   }
 }
@@ -50,7 +50,10 @@ fn count_of(route: [Leg]) -> Text {
 
 view Controls() {
   <div class="controls">
+    
+    <button on.click={wayfinding.show_the_way()}>"Show the way"</button>
     <button on.click={wayfinding.forget()}>"Forget it"</button>
+  
   </div>
 }
 
