@@ -4,8 +4,9 @@ import ./desk
 import ./rules/address { Heading }
 import ./views/panel
 import ./visit
+import ./wayfinding
 
-pub type Request = walk(Heading) | zoom(by: Int) | see_room | see_favorite | skip | undo | redo
+pub type Request = walk(Heading) | next | zoom(by: Int) | see_room | see_favorite | skip | undo | redo
 
 // The leaflet shows these.
 pub const listed: List<Command<Request>> = [
@@ -13,6 +14,7 @@ pub const listed: List<Command<Request>> = [
   Command { id: Request.walk(:right), label: "Go right", keys: "right" },
   Command { id: Request.walk(:up), label: "Go up", keys: "up" },
   Command { id: Request.walk(:down), label: "Go down", keys: "down" },
+  Command { id: Request.next, label: "Walk the next line of the directions", keys: "n" },
   Command { id: Request.zoom(-1), label: "Zoom in", keys: "plus" },
   Command { id: Request.zoom(1), label: "Zoom out", keys: "-" },
   Command { id: Request.see_room, label: "Go back to your room", keys: "0" },
@@ -29,6 +31,7 @@ pub const commands: List<Command<Request>> =
 pub fn run(request: Request) {
   match request {
     :walk(heading) => visit.walk(heading)
+    :next => wayfinding.walk_first_leg()
     :zoom(by) => visit.zoom_to(visit.aimed_level + by)
     :see_room => visit.return_to_room()
     :see_favorite => visit.see_favorite()

@@ -113,7 +113,11 @@ pub fn show_her_place(at: Level) {
 
 fn hurry_to(address: Address, at: Level) { go_to(address, at, haste: haste_for(at)) }
 
-fn haste_for(at: Level) -> F64 { if (F64(at) - @camera.zoom).abs() > 3.0 { 4.0 } else { 1.3 } }
+// The camera hurries through more than three levels, whether to zoom or to catch up with her.
+fn haste_for(at: Level) -> F64 {
+  is_far_behind = @pin.0.hypot(@pin.1) > 8.0.powi(3) * @stage.width
+  if is_far_behind or (F64(at) - @camera.zoom).abs() > 3.0 { 4.0 } else { 1.3 }
+}
 
 // Puts the camera where a gesture has taken it.
 pub fn steer(steered: Camera) {

@@ -46,3 +46,14 @@ pub fn show_the_way() {
 fn zoom_to_first_leg() {
   visit.show_her_place(@legs_to_go.first()?.zoom() else level.room)
 }
+
+// She's there at once, and the camera catches up, so each of several quick presses counts.
+pub fn walk_first_leg() {
+  to = @destination else return
+  leg = @legs_to_go.first() else return
+  visit.stand_at(visit.here.moved_into(leg.at, to))
+  zoom_to_first_leg()
+
+  // The focus stays where it is, so that Enter can press Next again.
+  Window.scroll_into_view("halls")
+}

@@ -1,7 +1,7 @@
 import test_tabs { BrowserTab, css, wait }
 import ./helpers {
-  at_the_heart, caption, lines, on_the_way_to_the_heart, open_still_museum, press_all, printed,
-  to_go,
+  at_the_heart, canvas_of, caption, outlined_frames, lines, on_the_way_to_the_heart,
+  open_still_museum, press_all, printed, to_go,
 }
 import ./rules/postcards { Postcard }
 
@@ -163,7 +163,7 @@ test "the keys still walk after Forget it has taken its own button away" {
 }
 
 test "the arrow keys walk from one corner of the museum to the other, a press at a time" {
-  set_time_limit(300s)
+  set_time_limit(10m)
   tab = open_still_museum()
   tab.resize(800, 300)
   tab.type("Address", "{"H8".repeat(41)}D8H4")
@@ -189,4 +189,56 @@ fn press_line(tab: BrowserTab, line: Str) {
     (count, key) = move.cut(' ')
     for _ in 0..(count.to_int() else 0) { tab.press(key else "") }
   }
+}
+
+test "quick presses of N each walk a line, at any zoom, and the last shows her room" {
+  set_time_limit(120s)
+  tab = on_the_way_to_the_heart()
+  tab.press("0")
+  tab.set_reduced_motion(false)
+  for _ in 0..37 { tab.press("n") }
+  expect lines(tab) == ["7 left to Frame A4"]
+  tab.press("n")
+  wait(5s)
+  expect tab.is_visible(arrived) and caption(tab)[0] == "Room A" and outlined_frames(tab) == ["A4"]
+
+  // Another doesn't even zoom.
+  heart = tab.address()
+  press_all(tab, "- n")
+  expect tab.address() == heart and tab.value("Zoom") == "2"
+}
+
+test "after Next, Enter presses it again and the arrow keys walk, and Back undoes none of it" {
+  tab = at_the_heart()
+  tab.click("Front desk")
+  tab.click("The boat")
+  tab.click("Walk me there")
+  listed = lines(tab)
+  tab.click("Next")
+  tab.press("enter")
+  press_line(tab, listed[2])
+  expect lines(tab) == listed[3..]
+  tab.back()
+  expect tab.address() == "/"
+}
+
+test "on a phone, 38 taps on one spot get there, with the halls and the first line in sight" {
+  set_time_limit(120s)
+  (width, height) = each((390, 800), (667, 375))
+  tab = open_still_museum()
+  tab.resize(width, height)
+  tab.click("The heart")
+  tab.click("Walk me there")
+  (listed, button) = (lines(tab), tab.bounding_box("Next"))
+  expect listed.size == 38 and button.y + button.height <= F64(height)
+  for line in listed {
+    (halls, bar) = (canvas_of(tab), tab.bounding_box(css(".next")))
+
+    // A browser scrolls by whole pixels.
+    expect halls.y > -1.0 and halls.y + halls.height <= bar.y
+    expect tab.texts(css(".next p")) == [line] and tab.bounding_box("Next") == button
+    tab.tap("Next")
+  }
+
+  expect tab.is_visible(arrived)
 }

@@ -12,7 +12,7 @@ import ./print { Print }
 pub view Route() {
   if wayfinding.destination is some(to) {
     <Summary to={to}/>
-    <Controls/>
+    <Controls to={to}/>
     <Length to={to}/>
     <Lines to={to}/>
   } else {
@@ -48,8 +48,25 @@ fn count_of(route: [Leg]) -> Text {
   "{route.size.with_noun("line", "lines")}, {presses(route).with_noun("press", "presses")} to go"
 }
 
-view Controls() {
+// Next stays in its place after the last line, so that one press too many hits nothing else.
+view Controls(to: Address) {
   <div class="controls">
+    <div class="next" class.flown={wayfinding.flown_from is not none}>
+      <p>
+        if wayfinding.legs_to_go.first() is some(leg) {
+          "{leg.in_words()} to "<b>{leg.stop_name(to)}</b>
+        } else {
+          "There's no further to go."
+        }
+      </p>
+      <button
+        class="primary"
+        aria-disabled={wayfinding.legs_to_go.is_empty()}
+        on.click={wayfinding.walk_first_leg()}
+      >
+        "Next"
+      </button>
+    </div>
     
     <button on.click={wayfinding.show_the_way()}>"Show the way"</button>
     <button on.click={wayfinding.forget()}>"Forget it"</button>
