@@ -6,7 +6,15 @@ import ./views/panel
 import ./visit
 import ./wayfinding
 
-pub type Request = walk(Heading) | next | zoom(by: Int) | see_room | see_favorite | skip | undo | redo
+pub type Request =
+  | walk(Heading)
+  | next
+  | zoom(by: Int)
+  | see_room
+  | see_favorite
+  | skip
+  | undo
+  | redo
 
 // The leaflet shows these.
 pub const listed: List<Command<Request>> = [

@@ -3,8 +3,8 @@
 import browser
 import math { tau }
 import ../rules/level { Level }
+import ../space/plan { plot_side }
 import ./pen { Pen, block }
-import ./sheets { plot_side }
 
 pub const district_side = 8.0 * F64(plot_side)
 

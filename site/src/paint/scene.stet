@@ -5,6 +5,7 @@ import ../rules/level { Level }
 import ../rules/notation { place_name }
 import ../space/camera { Camera, Rect, Sight }
 import ../space/cast { Cast }
+import ../space/mark { Mark }
 import ../space/plan
 import ../space/point { middle_of }
 import ../space/stage { Stage }
@@ -15,7 +16,7 @@ import ./pen { Pen, block, coral, night, ramp, seed_of, within }
 import ./people { paint_guide, paint_passers_by, paint_visitor }
 import ./room { Fittings, paint_room }
 import ./sheets { Sheets }
-import ./tags { paint_outline, paint_pin, paint_target }
+import ./tags { paint_mark, paint_outline, paint_pin, paint_target }
 import ./warp { paint_warp }
 
 // Everything that the picture depends on, so it needs painting only when this changes. `target` is
@@ -24,6 +25,7 @@ pub data Scene {
   camera: Camera,
   cast: Cast,
   target: Address?,
+  mark: Mark?,
   is_on_trip: Bool,
   warp: F64,
   stage: Stage,
@@ -66,6 +68,7 @@ fn Painter.paint_museum(edit self, scene: Scene) {
   if @pen.global_alpha > 0.0 { @paint_level(inner + 1, scene) }
   @pen.global_alpha = 1
   paint_tags(@pen, scene)
+  if scene.mark is some(mark) { paint_mark(@pen, mark) }
 }
 
 fn fit_canvas(pen: Pen, scene: Scene) {

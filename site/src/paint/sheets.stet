@@ -6,11 +6,8 @@ import ../rules/hanging { is_settled, picture_at }
 import ../rules/level { Level }
 import ../rules/notation
 import ../rules/picture { side, square_count }
-import ../space/plan
+import ../space/plan { plot_side }
 import ./pen { coin_toss }
-
-// Each sign is in the middle of a plot that's this many squares across.
-pub const plot_side = 24
 
 const black: [u8; 4] = [22, 19, 28, 255]
 const white: [u8; 4] = [250, 246, 236, 255]

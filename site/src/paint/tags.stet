@@ -1,7 +1,8 @@
 // What's drawn over the museum at the same size whatever the zoom. It's in pixels.
 import browser
 import ../space/camera { Rect }
-import ./pen { Pen, coral, disc, night, polygon }
+import ../space/mark { Mark, font_size }
+import ./pen { Pen, coral, disc, mint, night, polygon }
 
 // A map pin, whose point is at this pixel.
 pub fn paint_pin(pen: Pen, label: Str, x: F64, y: F64) {
@@ -13,15 +14,32 @@ pub fn paint_pin(pen: Pen, label: Str, x: F64, y: F64) {
   paint_tag(pen, label, coral, x, y - 47.0)
 }
 
+// About as much as that pin and its label cover.
+pub fn pin_rect(x: F64, y: F64) -> Rect {
+  Rect { x: x - 52.0, y: y - 57.0, width: 104.0, height: 57.0 }
+}
+
+// Outlines and names the next place of the directions.
+pub fn paint_mark(pen: Pen, mark: Mark) {
+  paint_outline(pen, mint, mark.place, thickness: mark.thickness)
+  paint_pill(pen, mint, mark.tag)
+  size = font_size(mark.tag.height)
+  (x, y) = mark.tag.middle()
+  pen.font = "600 {size}px system-ui, sans-serif"
+  pen.text_align = :center
+  pen.fill_style = night
+  pen.fill_text(mark.name, x, y + size / 3.0, mark.tag.width - size)
+}
+
 // Outlines and names the place that a click would go to.
 pub fn paint_target(pen: Pen, rect: Rect, name: Str) {
   paint_outline(pen, "#faf6ec", rect)
   paint_tag(pen, name, "#faf6ec", rect.middle().0, rect.y + rect.height + 12.0)
 }
 
-pub fn paint_outline(pen: Pen, color: Str, rect: Rect) {
+pub fn paint_outline(pen: Pen, color: Str, rect: Rect, thickness: F64 = 2.0) {
   pen.stroke_style = color
-  pen.line_width = 2
+  pen.line_width = thickness
   pen.stroke_rect(rect.x, rect.y, rect.width, rect.height)
 }
 
@@ -29,10 +47,14 @@ fn paint_tag(pen: Pen, text: Str, color: Str, x: F64, y: F64) {
   pen.font = "600 12px system-ui, sans-serif"
   pen.text_align = :center
   width = pen.measure_text(text).width + 16.0
-  pen.fill_style = color
-  pen.begin_path()
-  pen.round_rect(x - width / 2.0, y - 10.0, width, 20.0, 10.0)
-  pen.fill()
+  paint_pill(pen, color, Rect { x: x - width / 2.0, y: y - 10.0, width, height: 20.0 })
   pen.fill_style = night
   pen.fill_text(text, x, y + 4.0)
+}
+
+fn paint_pill(pen: Pen, color: Str, rect: Rect) {
+  pen.fill_style = color
+  pen.begin_path()
+  pen.round_rect(rect.x, rect.y, rect.width, rect.height, rect.height / 2.0)
+  pen.fill()
 }

@@ -29,6 +29,7 @@ test "the tag outlines and names the target, at the size of place that can be pi
     camera: Camera.framing(here, shown, Stage {}),
     cast: Cast(here, here),
     target,
+    mark: none,
     is_on_trip: false,
     warp: 0.0,
     stage: Stage {},

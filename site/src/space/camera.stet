@@ -69,6 +69,13 @@ pub fn Rect.is_on(self, stage: Stage) -> Bool {
 
 pub fn Rect.has(self, x: F64, y: F64) -> Bool { @x <= x <= @x + @width and @y <= y <= @y + @height }
 
+pub fn Rect.overlaps(self, other: Rect) -> Bool {
+  @x < other.x + other.width
+    and other.x < @x + @width
+    and @y < other.y + other.height
+    and other.y < @y + @height
+}
+
 pub fn Rect.middle(self) -> (F64, F64) { (@x + @width / 2.0, @y + @height / 2.0) }
 
 // One cell of a grid that fills the rect. Rows are counted from the bottom, as spots are.

@@ -16,6 +16,9 @@ pub const frames_left = 24.0
 pub const frames_top = 8.0
 pub const pictures_top = frames_top + F64(patch_height - side) / 2.0
 
+// Each sign is in the middle of a plot that's this many squares across.
+pub const plot_side = 24
+
 pub fn width_of(at: Level) -> F64 {
   match at {
     0 => F64(patch_width)

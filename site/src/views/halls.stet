@@ -1,18 +1,28 @@
 // The canvas that shows the museum.
 import browser
+import page
 import extra/gestures
 import ../paint/scene { Painter, Scene }
+import ../paint/tags { pin_rect }
 import ../pointing
 import ../rules/level
+import ../space/camera { Rect }
+import ../space/mark { Mark, Surroundings }
 import ../space/stage { least_side }
 import ../visit
+import ../wayfinding
 
 var pointers = gestures.Pointers.new()
 
 // Where the mouse is, while it's over the canvas and isn't dragging.
 var mouse: (F64, F64)? = none
 
-live target = if @mouse is some((x, y)) and not visit.is_moving {
+// What lies over the canvas.
+var covers = List<Rect>()
+
+live next_mark = mark_for_first_leg()
+
+live target = if @mouse is some((x, y)) and not visit.is_moving and not is_on_mark(x, y) {
   pointing.target_at(x, y)
 } else {
   none
@@ -24,17 +34,38 @@ pub view Halls() {
     role="img"
     tabindex="-1"
     aria-label="The halls of the museum"
+    aria-description={if @next_mark is some(shown) { "{shown.name} is marked." }}
     style.min-width="{least_side}px"
     style.min-height="{least_side}px"
     class.dragging={@pointers.count() > 0}
     on.mount={await animate(element)}
     on.pointerdown={if event.button == 0 { @pointers.press(event) }}
     on.pointermove={move_pointer(event)}
-    on.pointerup={if @pointers.lift(event) { pointing.click(event.x, event.y) }}
+    on.pointerup={if @pointers.lift(event) { click(event.x, event.y) }}
     on.pointercancel={@pointers.cancel(event)}
     on.pointerleave={@mouse = none}
     on.wheel.prevent={turn_wheel(event)}
   ></canvas>
+}
+
+fn mark_for_first_leg() -> Mark? {
+  (to, leg) = (try wayfinding.destination, try wayfinding.legs_to_go.first())
+
+  // A zoom that only passes through the leg's level would make it flash.
+  is_shown = visit.camera.level() == leg.zoom() and visit.aimed_level == leg.zoom()
+  if visit.is_on_trip or not is_shown { return none }
+  Mark(to, leg.at, leg.stop_name(to), Surroundings {
+    camera: visit.camera,
+    stage: visit.stage,
+    covers: @covers,
+    pin: if leg.at == level.frame { none } else { pin_rect(visit.pin.0, visit.pin.1) },
+  })
+}
+
+fn is_on_mark(x: F64, y: F64) -> Bool { @next_mark is some(shown) and shown.has(x, y) }
+
+fn click(x: F64, y: F64) {
+  if is_on_mark(x, y) { wayfinding.walk_first_leg() } else { pointing.click(x, y) }
 }
 
 fn move_pointer(event: PointerEvent) {
@@ -55,10 +86,13 @@ fn animate(canvas: HTMLCanvasElement) {
   var painter = Painter(canvas.get_context("2d") else return)
   var last_frame = await Window.next_frame()
   loop {
+    // The caption's size changes with its words, as well as with the window.
+    if @next_mark is not none { @covers = find_covers(canvas) }
     painter.show(Scene {
       camera: visit.camera,
       cast: visit.cast,
       target: @target,
+      mark: @next_mark,
       is_on_trip: visit.is_on_trip,
       warp: visit.warp,
       stage: visit.stage,
@@ -75,4 +109,13 @@ fn animate(canvas: HTMLCanvasElement) {
 
 fn measure(canvas: HTMLCanvasElement) {
   visit.resize(F64(canvas.client_width), F64(canvas.client_height))
+}
+
+// In a very low window, the canvas goes on behind the guide's bar.
+fn find_covers(canvas: HTMLCanvasElement) -> List<Rect> {
+  origin = canvas.get_bounding_client_rect()
+  [".caption", ".zoom-bar", ".guide-bar"].filter_map(selector => {
+    box = try page.rect(selector)
+    Rect { x: box.x - origin.x, y: box.y - origin.y, width: box.width, height: box.height }
+  })
 }

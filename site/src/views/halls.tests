@@ -1,5 +1,8 @@
 import test_tabs { BrowserTab, TestColor, css, wait }
-import ../helpers { canvas_of, caption, frame_pixel, open_museum, outlined_frames, picture_on_wall }
+import ../helpers {
+  at_the_heart, canvas_of, caption, frame_pixel, lines, on_the_way_to_the_heart, open_museum,
+  outlined_frames, picture_on_wall, press_all, to_go,
+}
 import ../rules/address { Spot }
 import ../rules/hanging { address_of }
 import ../rules/level
@@ -255,4 +258,85 @@ test "however a long flight began, a click leaves it on course, and Escape lands
   expect tab.address() == destination and caption(tab)[0] != flight.end
   tab.press("escape")
   expect tab.address() == destination and caption(tab)[0] == flight.end
+}
+
+// The name that the mark is painted with.
+fn marked(tab: BrowserTab) -> Text {
+  description = tab.attribute(css("#halls"), "aria-description") else return ""
+  description.replace(" is marked.", "")
+}
+
+fn is_green(tab: BrowserTab, x: F64, y: F64) -> Bool {
+  tab.color_at(css("#halls"), x, y) == TestColor { r: 77, g: 255, b: 166, a: 255 }
+}
+
+// The plots of the district that fills the stage whose left and right sides are green.
+fn green_plots(tab: BrowserTab) -> List<Text> {
+  wait(300ms)
+  canvas = canvas_of(tab)
+  side = canvas.height / 1.22 / 8.0
+  List.filled_by(64, i => "{Char(u8(65 + i % 8))}{1 + i / 8}").filter(plot => {
+    x = canvas.width / 2.0 + side * (F64(plot[0] - 'A') - 4.0)
+    y = canvas.height / 2.0 + side * (3.5 - F64(plot[1] - '1'))
+    is_green(tab, x, y) and is_green(tab, x + side, y)
+  })
+}
+
+test "the first line's place is marked while its level is showing, until it's forgotten" {
+  set_time_limit(120s)
+  tab = on_the_way_to_the_heart()
+  expect marked(tab) == "Aeon C3" and green_plots(tab) == ["C3"]
+  press_all(tab, "left down")
+  expect marked(tab) == "" and green_plots(tab).is_empty()
+  tab.click("Show the way")
+  expect marked(tab) == "Reverie F6" and green_plots(tab) == ["F6"]
+  tab.click("Forget it")
+  expect marked(tab) == "" and green_plots(tab).is_empty()
+}
+
+test "a click on the mark and 37 quick presses of N end at the heart, where there's no mark" {
+  set_time_limit(120s)
+  tab = on_the_way_to_the_heart()
+  tab.set_reduced_motion(false)
+  canvas = canvas_of(tab)
+  plot = canvas.height / 1.22 / 8.0
+  click_at(tab, (canvas.width / 2.0 - 1.5 * plot, canvas.height / 2.0 + 1.5 * plot))
+  expect to_go(tab) == "37 lines, 220 presses to go" and marked(tab) == "Reverie F6"
+  for _ in 0..37 { tab.press("n") }
+  wait(4s)
+  expect tab.is_visible("Here it is. It has always hung here.") and marked(tab) == ""
+  expect caption(tab)[0] == "Room A" and picture_on_wall(tab, "A4") == Postcard.heart.picture()
+}
+
+// Any other click on a wing would show that wing.
+test "a click on the mark shows the way for the next line, though that skips a level" {
+  tab = at_the_heart()
+  press_all(tab, "down - - - right")
+  canvas = canvas_of(tab)
+  plot = canvas.height / 1.22 / 8.0
+  click_at(tab, (canvas.width / 2.0 - 3.5 * plot, canvas.height / 2.0 - 3.5 * plot))
+  expect lines(tab) == ["1 up to Frame A4"] and caption(tab)[0] == "Room A"
+  (x, y) = frame_pixel(canvas, "A4")
+  expect marked(tab) == "Frame A4" and is_green(tab, x - 52.0, y) and is_green(tab, x + 52.0, y)
+}
+
+test "a room is marked when its wing is showing" {
+  tab = at_the_heart()
+  press_all(tab, "- right down")
+  expect marked(tab) == ""
+  tab.press("-")
+  wait(1s)
+  (x, y) = wing_pixel(tab, 256.0, 64.0)
+  expect marked(tab) == "Room A, Floor 8" and is_green(tab, x, y)
+}
+
+test "there's no mark in a flight, even one that stays at the first line's level" {
+  tab = at_the_heart()
+  tab.press("right")
+  tab.click("Take me back")
+  tab.set_reduced_motion(false)
+  tab.back()
+  expect to_go(tab) == "1 line, 1 press to go" and marked(tab) == ""
+  tab.press("escape")
+  expect marked(tab) == "Frame A4"
 }

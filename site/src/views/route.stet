@@ -13,6 +13,7 @@ pub view Route() {
   if wayfinding.destination is some(to) {
     <Summary to={to}/>
     <Controls to={to}/>
+    <p class="hint">"Go to the green mark with the arrow keys, or click it, or press Next or N."</p>
     <Length to={to}/>
     <Lines to={to}/>
   } else {
@@ -35,7 +36,11 @@ view Summary(to: Address) {
           "You've wandered off. "
           <button class="link" on.click={trips.fly_to(to)}>"Take me back"</button>
         } else {
-          if trips.start == some(visit.here) { "You set out from here. " } else { "This is the way. " }
+          if trips.start == some(visit.here) {
+            "You set out from here. "
+          } else {
+            "This is the way. "
+          }
           <button class="link" on.click={trips.fly_to(to)}>"Fly me there"</button>
         }
       </p>
@@ -67,10 +72,9 @@ view Controls(to: Address) {
         "Next"
       </button>
     </div>
-    
+
     <button on.click={wayfinding.show_the_way()}>"Show the way"</button>
     <button on.click={wayfinding.forget()}>"Forget it"</button>
-  
   </div>
 }
 
@@ -79,7 +83,9 @@ view Length(to: Address) {
   origin = if wayfinding.flown_from is none { "you" } else { "where you set out" }
 
   <p class="length">
-    <span>"It's {amounts.distance(meters)} from {origin}, or {amounts.walking_time(meters)} on foot."</span>
+    <span>
+      "It's {amounts.distance(meters)} from {origin}, or {amounts.walking_time(meters)} on foot."
+    </span>
     if trips.start is some(start) and start != visit.here {
       " "
       <button class="link" on.click={trips.return_to_start()}>"Go to the start"</button>
@@ -88,7 +94,11 @@ view Length(to: Address) {
 }
 
 view Lines(to: Address) {
-  live route = if wayfinding.flown_from is some(from) { legs(from, to) } else { wayfinding.legs_to_go }
+  live route = if wayfinding.flown_from is some(from) {
+    legs(from, to)
+  } else {
+    wayfinding.legs_to_go
+  }
 
   <ol class="legs">
     for leg in @route key leg.at {
