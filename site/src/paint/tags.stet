@@ -1,8 +1,8 @@
 // What's drawn over the museum at the same size whatever the zoom. It's in pixels.
 import browser
 import ../space/camera { Rect }
-import ../space/mark { Mark, font_size }
-import ./pen { Pen, coral, disc, mint, night, polygon }
+import ../space/mark { Arrow, Mark, font_size }
+import ./pen { Pen, coral, disc, line, mint, night, polygon }
 
 // A map pin, whose point is at this pixel.
 pub fn paint_pin(pen: Pen, label: Str, x: F64, y: F64) {
@@ -23,12 +23,29 @@ pub fn pin_rect(x: F64, y: F64) -> Rect {
 pub fn paint_mark(pen: Pen, mark: Mark) {
   paint_outline(pen, mint, mark.place, thickness: mark.thickness)
   paint_pill(pen, mint, mark.tag)
-  size = font_size(mark.tag.height)
-  (x, y) = mark.tag.middle()
+  var words = mark.tag
+  if mark.arrow is some(arrow) {
+    paint_arrow(pen, arrow, mark.tag.height / 2.0)
+    words.width -= words.height
+    if arrow.x < words.middle().0 { words.x += words.height }
+  }
+
+  size = font_size(words.height)
+  (x, y) = words.middle()
   pen.font = "600 {size}px system-ui, sans-serif"
   pen.text_align = :center
   pen.fill_style = night
-  pen.fill_text(mark.name, x, y + size / 3.0, mark.tag.width - size)
+  pen.fill_text(mark.name, x, y + size / 3.0, words.width - size)
+}
+
+fn paint_arrow(pen: Pen, arrow: Arrow, radius: F64) {
+  pen.save()
+  pen.translate(arrow.x, arrow.y)
+  pen.rotate(arrow.angle)
+  pen.scale(radius, radius)
+  line(pen, night, 0.3, [(-0.65, 0.0), (0.0, 0.0)])
+  polygon(pen, night, [(0.0, -0.6), (0.8, 0.0), (0.0, 0.6)])
+  pen.restore()
 }
 
 // Outlines and names the place that a click would go to.

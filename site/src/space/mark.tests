@@ -95,3 +95,38 @@ test "the name is below its place, unless the pin or the zoom bar is there" {
     expect Mark(address, 24, "Galaxy D4", around).tag.has(place.middle().0, place.y)
   }
 }
+
+test "the name is always in sight, beside its place or with an arrow that points there" (
+  trial: Trial,
+) {
+  Mark { place, tag, arrow, .. } = trial.mark()
+  Surroundings { stage, covers, .. } = trial.surroundings()
+  expect stage.has(tag.x, tag.y) and stage.has(tag.x + tag.width - 0.001, tag.y + tag.height)
+  expect not covers.any(cover => cover.overlaps(tag))
+  expect trial.mark().has(tag.middle().0, tag.middle().1)
+  (x, y) = place.middle()
+  if arrow is some(from) {
+    distance = (x - from.x).hypot(y - from.y)
+    expect tag.has(from.x, from.y)
+    expect place.has(from.x + distance * from.angle.cos(), from.y + distance * from.angle.sin())
+    expect x >= 0.0 or tag.x == 0.0
+    expect x <= stage.width or (tag.x + tag.width).is_near(stage.width, 0.001)
+  } else {
+    expect stage.has(x, y) and not covers.any(cover => cover.has(x, y))
+    expect tag.x <= x <= tag.x + tag.width and (tag.middle().1 - y).abs() < 0.6 * place.height
+  }
+}
+
+test "on the least stage, the arrow is clear though the middle of no lane is" {
+  trial = Trial {
+    here: Address {},
+    kind: :galaxy,
+    size: (0, 0),
+    zoom: 0,
+    drag: (0, 22),
+    place: (0, 0),
+  }
+
+  tag = trial.mark().tag
+  expect not trial.surroundings().hides(tag) and not trial.has_squares_under(tag)
+}

@@ -34,7 +34,7 @@ pub view Halls() {
     role="img"
     tabindex="-1"
     aria-label="The halls of the museum"
-    aria-description={if @next_mark is some(shown) { "{shown.name} is marked." }}
+    aria-description={@next_mark.map(describe)}
     style.min-width="{least_side}px"
     style.min-height="{least_side}px"
     class.dragging={@pointers.count() > 0}
@@ -60,6 +60,10 @@ fn mark_for_first_leg() -> Mark? {
     covers: @covers,
     pin: if leg.at == level.frame { none } else { pin_rect(visit.pin.0, visit.pin.1) },
   })
+}
+
+fn describe(shown: Mark) -> Text {
+  if shown.arrow is none { "{shown.name} is marked." } else { "An arrow points to {shown.name}." }
 }
 
 fn is_on_mark(x: F64, y: F64) -> Bool { @next_mark is some(shown) and shown.has(x, y) }

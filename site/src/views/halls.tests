@@ -260,7 +260,7 @@ test "however a long flight began, a click leaves it on course, and Escape lands
   expect tab.address() == destination and caption(tab)[0] == flight.end
 }
 
-// The name that the mark is painted with.
+// The name that the mark is painted with, or a sentence about it if there's an arrow.
 fn marked(tab: BrowserTab) -> Text {
   description = tab.attribute(css("#halls"), "aria-description") else return ""
   description.replace(" is marked.", "")
@@ -339,4 +339,38 @@ test "there's no mark in a flight, even one that stays at the first line's level
   expect to_go(tab) == "1 line, 1 press to go" and marked(tab) == ""
   tab.press("escape")
   expect marked(tab) == "Frame A4"
+}
+
+test "a frame through the doorway has an arrow at the right edge, and a click on that walks there" {
+  tab = at_the_heart()
+  tab.press("left")
+  wait(1s)
+  expect marked(tab) == "An arrow points to Frame A4."
+
+  // It's in the gap below the top row.
+  canvas = canvas_of(tab)
+  y = frame_pixel(canvas, "H4").1 + 44.0
+  expect is_green(tab, canvas.width - 22.0, y)
+
+  // Its head is on the right, and is wider than its tail.
+  expect tab.color_at(css("#halls"), canvas.width - 8.5, y - 2.5).g < 100
+  expect is_green(tab, canvas.width - 13.5, y - 3.5)
+  click_at(tab, (canvas.width - 10.0, y))
+  expect tab.is_visible("Here it is. It has always hung here.") and marked(tab) == ""
+}
+
+// She makes a room just outside the heart's wing her destination, and steps back into that wing.
+test "so does a room that's under the caption or the zoom bar, but not one that's beside the bar" {
+  (keys, expected) = each(
+    ("up", "An arrow points to Room A, Floor 1."),
+    ("down ".repeat(8), "An arrow points to Room A, Floor 8."),
+    ("left {"down ".repeat(8)}", "Room D, Floor 8"),
+  )
+  tab = at_the_heart()
+  press_all(tab, "- - {keys}")
+  for button in ["This picture", "Redraw it", "Walk me there"] { tab.click(button) }
+  press_all(tab, if keys == "up" { "- - down" } else { "- - up" })
+  if keys.starts_with("left") { tab.press("right") }
+  wait(300ms)
+  expect caption(tab)[0] == "Wing A8" and marked(tab) == expected
 }
