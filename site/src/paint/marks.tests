@@ -1,3 +1,5 @@
+import test_tabs { BrowserTab, css, wait }
+import ../helpers { canvas_of, frame_pixel, open_museum, press_all }
 import ../rules/notation { place_name }
 
 test "the letter below a frame and the number beside it are its name" {
@@ -8,4 +10,27 @@ test "the letter below a frame and the number beside it are its name" {
     name = (below + beside).map(symbol => symbol.text).join("")
     expect "Frame {name}" == place_name(Address {}.with_spot(level.frame, spot), level.frame)
   }
+}
+
+// The red of each pixel in and around a column's letter.
+fn letter_pixels(tab: BrowserTab, column: Str) -> List<Int> {
+  (x, y) = frame_pixel(canvas_of(tab), "{column}1")
+  List.filled_by(
+    12 * 12,
+    i => tab.color_at(css("#halls"), x + F64(i % 12 - 6), y + F64(i / 12 + 65)).r,
+  )
+}
+
+// The guide is beside column F.
+test "a column's letter looks the same with the visitor at it as without" with test_tabs {
+  set_time_limit(120s)
+  tab = open_museum()
+  (own, guides) = (letter_pixels(tab, "H"), letter_pixels(tab, "F"))
+  for letter in [own, guides] {
+    expect letter.any(red => red > 180) and letter.count(red => red < 100) > 72
+  }
+
+  press_all(tab, "left left")
+  wait(2s)
+  expect letter_pixels(tab, "H") == own and letter_pixels(tab, "F") == guides
 }

@@ -156,11 +156,13 @@ fn paint_cast(pen: Pen, scene: Scene) {
   if not room.is_on(scene.stage) { return }
   (x, y) = plan.frame_middle(cast.favorite.spot(level.frame))
   within(pen, room, plan.room_width, () => {
-    paint_lettering(pen)
     mark_visitors_frame(pen, cast.here)
     paint_rosette(pen, x + 11.0, y + 1.0)
     paint_guide(pen, cast.guide, (x + 11.5, y + 5.0))
     paint_visitor(pen, cast.visitor)
+
+    // It's last, so that they don't hide a letter even as they walk past it.
+    paint_lettering(pen)
   })
 }
 

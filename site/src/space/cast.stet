@@ -5,6 +5,9 @@ import ./plan
 import ./point { middle_of }
 import ./walker { Walker }
 
+// She's this far left of her frame's middle, so that her head is clear of the column's letter.
+const step_aside = 5.5
+
 // She stands under `here`, and he stands beside `favorite`.
 pub type Cast {
   pub readonly here: Address,
@@ -17,7 +20,7 @@ pub fn Cast.new(here: Address, favorite: Address) -> Cast {
   Cast {
     here,
     favorite,
-    visitor: Walker.standing_at(across_room(here)),
+    visitor: Walker.standing_at(across_room(here) - step_aside),
     guide: Walker.standing_at(across_room(favorite) + F64(plan.patch_width) / 2.0),
   }
 }
