@@ -66,9 +66,9 @@ pub fn outlined_frames(tab: BrowserTab) -> List<Text> {
   frames_where(tab, -39.5, 0.0, TestColor { r: 255, g: 106, b: 85, a: 255 })
 }
 
-// The frames that have the guide's rosette, whose middle is gold.
+// The frames that have the guide's rosette, whose gold middle is on their top right corner.
 pub fn prize_frames(tab: BrowserTab) -> List<Text> {
-  frames_where(tab, 44.0, 4.0, TestColor { r: 227, g: 182, b: 84, a: 255 })
+  frames_where(tab, 38.0, -38.0, TestColor { r: 227, g: 182, b: 84, a: 255 })
 }
 
 fn frames_where(tab: BrowserTab, across: F64, down: F64, color: TestColor) -> List<Text> {

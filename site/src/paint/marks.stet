@@ -61,17 +61,31 @@ fn lettering() -> List<Symbol> {
   symbols
 }
 
-// A prize ribbon, such as a show would give.
-pub fn paint_rosette(pen: Pen, x: F64, y: F64) {
+// A prize ribbon, such as a show would give, for the frame whose middle is here. It runs round the
+// molding, and its rosette is on the top right corner, just clear of the picture.
+pub fn paint_prize(pen: Pen, x: F64, y: F64) {
+  pen.stroke_style = "#3f6fd8"
+  pen.line_width = 1
+  pen.stroke_rect(x - 8.75, y - 8.75, 17.5, 17.5)
+  paint_rosette(pen, x + 9.5, y - 9.5)
+}
+
+fn paint_rosette(pen: Pen, x: F64, y: F64) {
   for lean in [-1.0, 1.0] {
-    tail = [(x, y), (x + 0.6 * lean, y + 5.6), (x + 1.4 * lean, y + 4.4), (x + 2.6 * lean, y + 4.9)]
-    polygon(pen, "#3f6fd8", tail)
+    tail = [
+      (x, y),
+      (x + 0.2 * lean, y + 5.6),
+      (x + 0.8 * lean, y + 4.6),
+      (x + 1.5 * lean, y + 5.2),
+      (x + 0.9 * lean, y),
+    ]
+    polygon(pen, "#5b8cf0", tail)
   }
 
   for petal in 0..10 {
     angle = tau * F64(petal) / 10.0
-    disc(pen, "#5b8cf0", x + 1.7 * angle.cos(), y + 1.7 * angle.sin(), 0.8)
+    disc(pen, "#5b8cf0", x + 1.4 * angle.cos(), y + 1.4 * angle.sin(), 0.7)
   }
 
-  disc(pen, gold, x, y, 1.3)
+  disc(pen, gold, x, y, 1.1)
 }

@@ -1,4 +1,4 @@
-import test_tabs { BrowserTab, css, wait }
+import test_tabs { BrowserTab, TestColor, css, wait }
 import ../helpers { canvas_of, frame_pixel, open_museum, press_all }
 import ../rules/notation { place_name }
 
@@ -33,4 +33,20 @@ test "a column's letter looks the same with the visitor at it as without" with t
   press_all(tab, "left left")
   wait(2s)
   expect letter_pixels(tab, "H") == own and letter_pixels(tab, "F") == guides
+}
+
+test "the guide's ribbon is on all four sides of its own frame, and off the picture"
+    with test_tabs {
+  tab = open_museum()
+  (x, y) = frame_pixel(canvas_of(tab), "F2")
+  for (across, down) in [(-35.0, 0.0), (35.0, 0.0), (0.0, -35.0), (0.0, 35.0)] {
+    expect tab.color_at(css("#halls"), x + across, y + down)
+      == TestColor { r: 63, g: 111, b: 216, a: 255 }
+  }
+
+  // Its picture's right edge is the same as that of the one on its left.
+  for down in -32..32 {
+    expect tab.color_at(css("#halls"), x + 31.5, y + F64(down))
+      == tab.color_at(css("#halls"), x + 31.5 - 104.0, y + F64(down))
+  }
 }

@@ -10,7 +10,7 @@ import ../space/plan
 import ../space/point { middle_of }
 import ../space/stage { Stage }
 import ./district { Mounts, district_side, paint_district }
-import ./marks { mark_visitors_frame, paint_lettering, paint_rosette }
+import ./marks { mark_visitors_frame, paint_lettering, paint_prize }
 import ./outside { paint_outside }
 import ./pen { Pen, block, coral, night, ramp, seed_of, within }
 import ./people { paint_guide, paint_passers_by, paint_visitor }
@@ -157,8 +157,8 @@ fn paint_cast(pen: Pen, scene: Scene) {
   (x, y) = plan.frame_middle(cast.favorite.spot(level.frame))
   within(pen, room, plan.room_width, () => {
     mark_visitors_frame(pen, cast.here)
-    paint_rosette(pen, x + 11.0, y + 1.0)
-    paint_guide(pen, cast.guide, (x + 11.5, y + 5.0))
+    paint_prize(pen, x, y)
+    paint_guide(pen, cast.guide, (x + 10.5, y - 3.0))
     paint_visitor(pen, cast.visitor)
 
     // It's last, so that they don't hide a letter even as they walk past it.
