@@ -27,7 +27,7 @@ pub data Arrow { x: F64, y: F64, angle: F64 }
 pub data Surroundings { camera: Camera, stage: Stage, covers: List<Rect>, pin: Rect? }
 
 pub fn Mark.new(address: Address, at: Level, name: Str, around: Surroundings) -> Mark {
-  place = around.camera.rect_of(address, at, around.stage)
+  place = outline_of(address, at, around)
   (x, y) = place.middle()
   scale = around.stage.scale(around.camera.zoom)
   lane = lane_height(at) * scale - 2.0 * clearance
@@ -46,6 +46,13 @@ pub fn Mark.new(address: Address, at: Level, name: Str, around: Surroundings) ->
 
   edge = nearest_to(y, tags_in_lanes(x, width + height, height, at, around), lane - height, around)
   Mark { place, thickness, name, tag: edge, arrow: arrow_toward(x, y, edge) }
+}
+
+// A frame's is square, since its whole patch of wall would reach the rows' numbers.
+fn outline_of(address: Address, at: Level, around: Surroundings) -> Rect {
+  rect = around.camera.rect_of(address, at, around.stage)
+  if at != level.frame { return rect }
+  Rect { ..rect, x: rect.middle().0 - rect.height / 2.0, width: rect.height }
 }
 
 // The clear tag that's nearest to this height, or the lower of two. On a small stage it may have to

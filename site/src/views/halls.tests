@@ -317,7 +317,7 @@ test "a click on the mark shows the way for the next line, though that skips a l
   click_at(tab, (canvas.width / 2.0 - 3.5 * plot, canvas.height / 2.0 - 3.5 * plot))
   expect lines(tab) == ["1 up to Frame A4"] and caption(tab)[0] == "Room A"
   (x, y) = frame_pixel(canvas, "A4")
-  expect marked(tab) == "Frame A4" and is_green(tab, x - 52.0, y) and is_green(tab, x + 52.0, y)
+  expect marked(tab) == "Frame A4" and is_green(tab, x - 44.0, y) and is_green(tab, x + 44.0, y)
 }
 
 test "a room is marked when its wing is showing" {
