@@ -62,6 +62,7 @@
 /* On a phone, the panel is below the halls, and the whole page scrolls. */
 @media (max-width: 46rem) {
   .museum { grid-template: "masthead" "halls" max(min(66dvh, 34rem), 19rem) "panel" / minmax(0, 1fr); height: auto; min-height: 100dvh; }
+  html { scroll-padding-bottom: 3.75rem; } /* The bar with Next may be there. */
   .masthead { padding: 0.25rem 0.25rem 0.5rem 0.75rem; }
   .toasts { --toasts-inset: auto 1rem 4.5rem auto; }
   .panel { box-sizing: border-box; width: min(100%, 23rem); margin-inline: auto; }

@@ -242,3 +242,15 @@ test "on a phone, 38 taps on one spot get there, with the halls and the first li
 
   expect tab.is_visible(arrived)
 }
+
+test "on the lowest phones too, the halls, Next and the first line are in sight together" {
+  (width, height, first_line) = each((568, 320, ".next p"), (740, 340, ".legs li:first-child"))
+  tab = on_the_way_to_the_heart()
+  tab.resize(width, height)
+  tab.tap("Next")
+  for box in [canvas_of(tab), tab.bounding_box("Next"), tab.bounding_box(css(first_line))] {
+    expect box.y > -1.0 and box.y + box.height <= F64(height)
+  }
+
+  expect not canvas_of(tab).overlaps(tab.bounding_box(css(".next")))
+}

@@ -58,3 +58,7 @@
   border-radius: 50%;
   background: var(--gold);
 }
+
+@media (max-height: 34rem) {
+  .hint { display: none; }
+}

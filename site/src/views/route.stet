@@ -13,7 +13,9 @@ pub view Route() {
   if wayfinding.destination is some(to) {
     <Summary to={to}/>
     <Controls to={to}/>
-    <p class="hint">"Go to the green mark with the arrow keys, or click it, or press Next or N."</p>
+    if visit.here != to {
+      <p class="hint">"Go to the green mark with the arrow keys, or click it, or press Next or N."</p>
+    }
     <Length to={to}/>
     <Lines to={to}/>
   } else {
