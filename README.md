@@ -39,14 +39,17 @@ It's written as 43 pairs such as `F6`, from the largest district down to the fra
 
 ## The rules, and how they're kept
 
-These are proved, for every picture and address. The proofs are about the functions in rules/, and stop where the page calls them.
+These are proved, for every picture and address. All but one of the proofs are about the functions in rules/, and stop where the page calls them.
 
 - **Every picture has exactly one address.** Turning either into the other and back loses nothing, and no picture hangs twice (hanging.stet).
 - **Writing an address down loses nothing either.** Its 86 characters read back as the same address, and, once a pasted one has been tidied, no other text does. Its pairs are the spots of the places that it's in (notation.stet).
 - **The squares are taken from the middle outward,** and in reading order where they're equally far (hanging.stet). The rest of what keeps an old link working is only tested.
 - **Neighboring frames differ by exactly one square.** That holds along a wall and up and down it, and through doorways and ceilings (hanging.stet).
 - **Places have the sizes above, and a step goes exactly one place,** whether that's a frame, a room or a galaxy. It keeps your spot in the place, and is refused only at the outer wall. An arrow key takes one such step: a frame up close, a room when a floor or a wing is showing, and one of a district's parts beyond that (level.stet, address.stet, directions.stet).
-- **The directions lead to the picture, from anywhere.** For each line, zoom to the level above it and press the arrows as often as it says. You never meet the outer wall, each line ends in the destination's own place of that level, and the last ends at its frame. The largest moves come first, and none is over seven places either way (directions.stet). Putting the lines into words is only tested.
+- **The directions lead to the picture, from anywhere.** For each line, zoom to where it's walked and press the arrows as often as it says. You never meet the outer wall, each line ends in the destination's own place of that level, and the last ends at its frame. The largest moves come first, none is over seven places either way, and none is a floor's (directions.stet). Putting the lines into words is only tested.
+- **No other such list is better.** None has fewer presses, or as many in fewer lines, or ties in both and has larger places sooner (directions.stet).
+- **Each press that the first line asks for leaves fewer to go,** whether you go across first or up (directions.stet).
+- ***Walk me there* and *Show the way* never call the function that moves the visitor** (wayfinding.stet). That rests on Stet's experimental model of a page. That nothing else moves her then is only tested.
 - **The guide ranks only the current room.** His ranking has each of its 32 pictures and no others. No picture comes before one that has a higher score, and those that tie are in reading order (guide.stet).
 - **His score measures symmetry and smoothness.** Symmetry is the share of pairs of squares that match when the picture is folded in half, each way, and smoothness is the share of touching pairs that match. They count equally. Full symmetry goes to just the pictures that are their own mirror image both ways, and full smoothness to just those of one color. A picture that's better in one way and no worse in the other never ranks lower (order.stet, guide.stet).
 - **A square counts as settled in a place exactly when all its pictures share it** (hanging.stet). Painting a sign from that is only tested.
@@ -59,11 +62,13 @@ These are only tested.
 - Tidying a pasted address, which may be in lower case, have spaces or hyphens, or be a whole link.
 - The distances and walking times. A picture is a meter wide.
 - Positions, the camera, the flights, the keys and the pad, and that a drawing is kept.
+- What sets, keeps and drops the destination, that the list, the count and the mark follow the visitor, and that *Next*, N and a click walk a whole line.
+- That the mark is off every square and its name is in sight, for generated windows, zooms and drags.
 - That a room's pictures are clear of the caption and the zoom bar, in forty sizes of window, and that what you ask for is scrolled into sight, in four.
 - That the page gives the rules the right address. Page tests walk a list of directions by the keys, and follow the guide into other rooms. After each event in any page test, the figures and the rosette have to belong to the visitor's room (visit.stet).
 - All that's shown. Page tests read back the figures in the panel and, from the canvas, pictures in the visitor's room and in others, signs at six levels and in flight, the marks and the pin. The images that signs are drawn from are checked at every level. The tag under the pointer is checked as text before it's painted, and after that only by comparing one tag's pixels with another's.
 
-The letters and numbers on the walls are checked as text and positions, before they're painted. The people, the furniture and the pin's label have only been looked at.
+The letters and numbers on the walls, and the name on the mark, are checked as text and positions, before they're painted. The people, the furniture and the pin's label have only been looked at.
 
 At run time, Stet checks each index, sum and conversion that it hasn't proved safe. None of the proved rules rests on such a check.
 
@@ -72,6 +77,10 @@ At run time, Stet checks each index, sum and conversion that it hasn't proved sa
 - The page opens in the cat's room, and the front desk is always at hand.
 - The pointer can't break off a flight from the desk or a link, but *Skip the flight* lands it, and Escape lands any flight. A long one takes about ten seconds, and shows streaks in place of the districts, which would strobe. A click on the streaks does nothing. If the device asks for reduced motion, the camera jumps.
 - Up close, the visitor strolls along with a drag. Further out she stays where she is, unless you click a place, use the arrow keys, or zoom by the bar or a key while she's out of sight.
+- A reload keeps the last flight's start too, so Back still keeps the destination. It doesn't keep the list of the way she was flown. A return doesn't count as the last flight, so Forward after it sets the destination again.
+- *Fly me to it* sets no destination if she's already there, since there's no flight.
+- A place counts as out of sight or covered when its middle is off the canvas, or under the caption or the zoom bar. The mark's name and its arrow lie in a gap between two rows of pictures or signs, so they're small on a small screen. While a zoom fades one level into the next, they keep off the squares of the level that the caption names.
+- In a narrow window, *Next* and a copy of the first line stay at the foot of the window while *Directions* is open.
 - Only folding in half counts as symmetry, so a diagonal or a pinwheel gets no credit for its own kind.
 - One kept drawing is enough. Each tab keeps its own drawing through a reload, and a new tab starts with the one that was changed last. So if two tabs are closed, only that one is kept. Undo doesn't outlast a reload.
 
@@ -82,9 +91,9 @@ It's all in site/src.
 | | |
 |-|-|
 | rules/ | Pictures, addresses, the guide and the directions. The claims are here, and the longer proofs are in rules/proofs/. |
-| space/ | Positions, the camera and flights. A position is an exact number of wings and a small offset, so it's as precise in the last room as in the first. |
+| space/ | Positions, the camera, flights and where the mark goes. A position is an exact number of wings and a small offset, so it's as precise in the last room as in the first. |
 | paint/ | The canvas. |
 | views/ | The markup and its styles. |
-| visit, pointing, trips, desk, links, commands | The page's state, and what changes it. |
+| visit, pointing, trips, wayfinding, desk, links, commands | The page's state, and what changes it. |
 
 The page uses Stet's look, icons, tabs, dialog, toasts and shortcuts, and extra/gestures and extra/undo. It leaves extra/zoomable, which is for a picture with edges that's zoomed by a float, where this one grows by 2¹²³ and is drawn afresh at each level. It leaves tooltips too, since what needs naming is inside the canvas.
