@@ -14,7 +14,9 @@ pub view Route() {
     <Summary to={to}/>
     <Controls to={to}/>
     if visit.here != to {
-      <p class="hint">"Go to the green mark with the arrow keys, or click it, or press Next or N."</p>
+      <p class="hint">
+        "Go to the green mark with the arrow keys, or click it, or press Next or N."
+      </p>
     }
     <Length to={to}/>
     <Lines to={to}/>
