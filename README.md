@@ -11,7 +11,7 @@ It's written in Stet, whose pages are experimental. It has been tried only in Ch
 
 ## Open questions for the owner
 
-- **Is asking for the picture at the last flight's start a "return"?** Today only Back, Forward, a link and *Go to the start* are. If she flies from the cat to the heart, and then asks the desk to fly her to the cat, the cat becomes the destination.
+- **Should a picture in another room have a number?** Today it has none, by a neighbor or under the pointer, since the brief says that the guide ranks only the current room. So at the cat, which is in a corner of its room, only two of the four neighbors have one. The only true number for the others is their place in their own room, which he'd have to rank before she's in it.
 
 ## Using it
 
@@ -20,12 +20,14 @@ It's written in Stet, whose pages are experimental. It has been tried only in Ch
 - **Walk** with the arrow keys, by dragging, or by clicking a frame, a room or a sign.
 - **Zoom** with the wheel, a pinch, the zoom bar, or + and -. A district's sign shows the squares that all its pictures share, and is gray where they vary.
 - **The guide** pins a rosette on the most orderly picture in your room. *This picture* has the scores and his top five.
+- **His number** for a picture in your room shows before you step to it: by each neighbor in *This picture*, and in the tag under the pointer. It's the one that the picture's label gives, and looking at it never moves you.
 - **Share** a picture by its link, since the page's address follows you from frame to frame. Until you first move it's the site's bare address, which opens at the cat but can't be pasted at the desk. Back undoes a flight.
 
 ## Directions
 
 - **The destination** is set by *Walk me there*, which never moves you, and by any flight but a return to the last flight's start. It outlasts a reload in its own tab, and no link carries it. *Forget it* drops it.
 - **The list, the count and the mark belong to where you stand.** The one exception is that during a flight to the destination, and until you next move, the list is the way you were flown, with no count.
+- **The distance** is from where you stand, or from where you set out while the list is the way you were flown. Otherwise there's none at the destination.
 - **The list is the shortest that keeps these promises:** larger places come first, no line goes over seven places either way, each ends in the destination's own place of its level, and floors have no line. Shortest means the fewest presses, then the fewest lines, then larger places sooner.
 - ***Show the way*** zooms to where the first line is walked: your room for a frame, your wing for a room, and otherwise one level above the place that it names. It never moves you.
 - **The mark** outlines and names the first line's place whenever that level is showing, but not in a flight. If the place is out of sight or covered, an arrow at the edge points to it and names it. Neither hides a square of a picture or a sign.
@@ -78,6 +80,7 @@ At run time, Stet checks each index, sum and conversion that it hasn't proved sa
 - The pointer can't break off a flight from the desk or a link, but *Skip the flight* lands it, and Escape lands any flight. A long one takes about ten seconds, and shows streaks in place of the districts, which would strobe. A click on the streaks does nothing. If the device asks for reduced motion, the camera jumps.
 - Up close, the visitor strolls along with a drag. Further out she stays where she is, unless you click a place, use the arrow keys, or zoom by the bar or a key while she's out of sight.
 - A reload keeps the last flight's start too, so Back still keeps the destination. It doesn't keep the list of the way she was flown. A return doesn't count as the last flight, so Forward after it sets the destination again.
+- Only Back, Forward, a link and *Go to the start* can be a return. Asking the desk for the picture at the last flight's start isn't one, so it sets the destination.
 - *Fly me to it* sets no destination if she's already there, since there's no flight.
 - A place counts as out of sight or covered when its middle is off the canvas, or under the caption or the zoom bar. The mark's name and its arrow lie in a gap between two rows of pictures or signs, so they're small on a small screen. While a zoom fades one level into the next, they keep off the squares of the level that the caption names.
 - In a narrow window, *Next* and a copy of the first line stay at the foot of the window while *Directions* is open.
