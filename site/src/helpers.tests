@@ -54,6 +54,17 @@ pub fn frame_pixel(canvas: BoundingBox, frame: Str) -> (F64, F64) {
 
 pub fn canvas_of(tab: BrowserTab) -> BoundingBox { tab.bounding_box(css("#halls")) }
 
+pub fn point_at_frame(tab: BrowserTab, frame: Str) {
+  (x, y) = frame_pixel(canvas_of(tab), frame)
+  tab.point_at(css("#halls"), x, y)
+}
+
+pub fn click_frame(tab: BrowserTab, frame: Str) {
+  point_at_frame(tab, frame)
+  tab.pointer_down()
+  tab.pointer_up()
+}
+
 pub fn picture_on_wall(tab: BrowserTab, frame: Str) -> Picture {
   (x, y) = frame_pixel(canvas_of(tab), frame)
   Picture.from((column, row) => {

@@ -102,3 +102,29 @@ pub fn place_in(ranking: [Exhibit], order: Order) -> Int {
 
   1 + ranking.count(other => other.order.score() > order.score())
 }
+
+// The place of the picture at an address. It's none if the ranking is another room's.
+pub fn place_of(ranking: [Exhibit], address: Address) -> Int? {
+  exhibit = try ranking.first_where(other => other.address == address)
+  place_in(ranking, exhibit.order)
+}
+
+// The number that's seen from `here` is the one that the label gives at `there`.
+pub proof fn a_step_never_belies_a_number(here: Address, there: Address) {
+  claim if place_of(ranking(here), there) is some(place) {
+    place == place_in(ranking(there), exhibit_at(there).order)
+  }
+
+  if there.shares(level.room, here) { a_room_has_one_ranking(here, there) }
+}
+
+proof fn a_room_has_one_ranking(here: Address, there: Address) {
+  require there.shares(level.room, here)
+  claim ranking(here) == ranking(there)
+
+  prove every i in 0..frames_in_a_room { frame_in_room(here, i) == frame_in_room(there, i) }
+}
+
+pub proof fn just_her_room_has_numbers(here: Address, there: Address) {
+  claim (place_of(ranking(here), there) is not none) == there.shares(level.room, here)
+}

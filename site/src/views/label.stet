@@ -3,7 +3,7 @@ import icons { Icon }
 import ../desk
 import ../links
 import ../rules/address { Heading }
-import ../rules/guide { exhibit_at, place_in }
+import ../rules/guide { exhibit_at, place_in, place_of }
 import ../rules/hanging { picture_at }
 import ../rules/level
 import ../rules/notation { place_name, write_spaced }
@@ -55,12 +55,16 @@ fn redraw(picture: Picture) {
 view Neighbor(heading: Heading, own: Picture) {
   if visit.here.step(heading) is some(next) {
     picture = picture_at(next)
+    number = place_of(visit.ranking, next).map(place => "No. {place}")
     <button
       class="plain neighbor to-{heading.name}"
-      aria-label="Step {heading.name}"
+      aria-label={
+        if number is some(words) { "Step {heading.name}, {words}" } else { "Step {heading.name}" }
+      }
       on.click={visit.look_at(next)}
     >
       <Print picture={picture} ringed={picture.differences(own)}/>
+      if number is some(words) { <span class="place">{words}</span> }
     </button>
   } else {
     <span class="outer-wall to-{heading.name}">"Outer wall"</span>

@@ -1,5 +1,8 @@
-import test_tabs { css, wait }
-import ../helpers { caption, open_museum, printed, prize_frames, shown_address }
+import test_tabs { BrowserTab, css, wait }
+import ../helpers {
+  at_the_heart, caption, click_frame, open_museum, open_still_museum, press_all, printed,
+  prize_frames, shown_address,
+}
 import ../rules/postcards { Postcard }
 
 with test_tabs
@@ -81,4 +84,76 @@ test "each of the top five shows the picture that it goes to" {
     tab.click(css("{entry} button"))
     expect printed(tab, ".framed") == listed
   }
+}
+
+const sides = ["left", "right", "up", "down"]
+
+// The words by each neighbor, in that order.
+fn by_the_neighbors(tab: BrowserTab) -> List<Text> {
+  sides.flat_map(side => tab.texts(css(".to-{side}")))
+}
+
+fn own_number(tab: BrowserTab) -> Text { tab.texts(css(".scores dd"))[2] }
+
+test "the neighbors have the guide's numbers, which follow her at once" {
+  tab = open_museum()
+  click_frame(tab, "D2")
+  tab.click("This picture")
+  expect own_number(tab) == "No. 14 of 32"
+  expect by_the_neighbors(tab) == ["No. 2", "No. 8", "No. 31", "No. 23"]
+
+  // That's its name for a screen reader.
+  tab.click("Step right, No. 8")
+  expect shown_address(tab).ends_with("C6E2") and own_number(tab) == "No. 8 of 32"
+  expect by_the_neighbors(tab) == ["No. 14", "No. 1", "No. 29", "No. 14"]
+}
+
+test "after a flight, the neighbors' numbers are the new room's" {
+  tab = at_the_heart()
+  wait(1s)
+  click_frame(tab, "D3")
+  tab.click("This picture")
+  expect by_the_neighbors(tab) == ["No. 12", "No. 32", "No. 2", "No. 12"]
+}
+
+test "the outer wall has no number" {
+  tab = open_still_museum()
+  tab.type("Address", "A1".repeat(43))
+  tab.click("Go")
+  tab.click("This picture")
+  expect by_the_neighbors(tab) == ["Outer wall", "No. 2", "No. 2", "Outer wall"]
+}
+
+test "a neighbor in another room has no number, and any other has the one on its label" {
+  tab = open_still_museum()
+  tab.click("This picture")
+
+  // The cat is in its room's top right corner, so this goes round the four rooms that meet there.
+  for (side, is_in_room) in [
+    ("right", false), ("right", true), ("up", false), ("up", true),
+    ("left", true), ("left", false), ("down", true), ("down", false), ("left", true),
+  ] {
+    [before] = tab.texts(css(".to-{side}")) else panic("there's one neighbor on each side")
+    tab.click(if is_in_room { "Step {side}, {before}" } else { "Step {side}" })
+    expect if is_in_room { own_number(tab) == "{before} of 32" } else { before == "" }
+  }
+}
+
+test "on a phone, each number is in sight, and covers no picture or other number" {
+  width = each(390, 320)
+  tab = open_still_museum()
+  tab.resize(width, 800)
+  press_all(tab, "left left left left down down")
+  tab.click("This picture")
+  expect by_the_neighbors(tab) == ["No. 2", "No. 8", "No. 31", "No. 23"]
+  (numbers, pictures) = (tab.bounding_boxes(css(".place")), tab.bounding_boxes(css(".print")))
+  expect numbers.size == 4 and pictures.size == 10
+  for number in numbers {
+    expect number.x >= 0.0 and number.x + number.width <= F64(width)
+    expect not pictures.any(picture => picture.overlaps(number))
+    expect numbers.count(other => other.overlaps(number)) == 1
+  }
+
+  expect not tab.overflows_horizontally(css("html"))
+    and not tab.overflows_horizontally(css(".page"))
 }
