@@ -20,11 +20,13 @@ import ./tags { paint_mark, paint_outline, paint_pin, paint_target }
 import ./warp { paint_warp }
 
 // Everything that the picture depends on, so it needs painting only when this changes. `target` is
-// what the pointer is over, and `warp` is how far a fast flight has hidden the museum, from 0 to 1.
+// what the pointer is over, and `target_number` is the guide's for the picture there. `warp` is how
+// far a fast flight has hidden the museum, from 0 to 1.
 pub data Scene {
   camera: Camera,
   cast: Cast,
   target: Address?,
+  target_number: Int?,
   mark: Mark?,
   is_on_trip: Bool,
   warp: F64,
@@ -166,16 +168,21 @@ fn paint_cast(pen: Pen, scene: Scene) {
   })
 }
 
-// The outline and the name of the place that a click would go to.
+// The outline and the name of the place that a click would go to, with a frame's number.
 pub fn Scene.target_tag(self) -> (Rect, Text)? {
   (target, part) = (try @target, level.part_shown(@camera.level()))
-  (@camera.rect_of(target, part, @stage), place_name(target, part))
+  var words = place_name(target, part)
+  if part == level.frame and @target_number is some(number) { words.add(", No. {number}") }
+  (@camera.rect_of(target, part, @stage), words)
 }
 
 fn paint_tags(pen: Pen, scene: Scene) {
-  if scene.target_tag() is some((rect, name)) { paint_target(pen, rect, name) }
-
   part = level.part_shown(scene.camera.level())
+  if scene.target_tag() is some((rect, name)) {
+    // If the stage's side cut a frame's tag off, "No. 14" could read as "No. 1".
+    paint_target(pen, rect, name, if part == level.frame { scene.stage } else { none })
+  }
+
   (x, y) = scene.camera.pixel_of(middle_of(scene.cast.here, level.frame), scene.stage)
   if scene.camera.zoom < 1.8 or not scene.stage.has(x, y) { return }
   paint_outline(pen, coral, scene.camera.rect_of(scene.cast.here, part, scene.stage))

@@ -2,6 +2,7 @@
 import browser
 import ../space/camera { Rect }
 import ../space/mark { Arrow, Mark, font_size }
+import ../space/stage { Stage }
 import ./pen { Pen, coral, disc, line, mint, night, polygon }
 
 // A map pin, whose point is at this pixel.
@@ -48,10 +49,11 @@ fn paint_arrow(pen: Pen, arrow: Arrow, radius: F64) {
   pen.restore()
 }
 
-// Outlines and names the place that a click would go to.
-pub fn paint_target(pen: Pen, rect: Rect, name: Str) {
+// Outlines and names the place that a click would go to. If it's given a stage, the name stays
+// between its sides.
+pub fn paint_target(pen: Pen, rect: Rect, name: Str, kept_on: Stage?) {
   paint_outline(pen, "#faf6ec", rect)
-  paint_tag(pen, name, "#faf6ec", rect.middle().0, rect.y + rect.height + 12.0)
+  paint_tag(pen, name, "#faf6ec", rect.middle().0, rect.y + rect.height + 12.0, kept_on: kept_on)
 }
 
 pub fn paint_outline(pen: Pen, color: Str, rect: Rect, thickness: F64 = 2.0) {
@@ -60,10 +62,16 @@ pub fn paint_outline(pen: Pen, color: Str, rect: Rect, thickness: F64 = 2.0) {
   pen.stroke_rect(rect.x, rect.y, rect.width, rect.height)
 }
 
-fn paint_tag(pen: Pen, text: Str, color: Str, x: F64, y: F64) {
+fn paint_tag(pen: Pen, text: Str, color: Str, middle: F64, y: F64, kept_on: Stage? = none) {
   pen.font = "600 12px system-ui, sans-serif"
   pen.text_align = :center
   width = pen.measure_text(text).width + 16.0
+  x = if kept_on is some(stage) {
+    middle.clamp(width / 2.0, stage.width - width / 2.0)
+  } else {
+    middle
+  }
+
   paint_pill(pen, color, Rect { x: x - width / 2.0, y: y - 10.0, width, height: 20.0 })
   pen.fill_style = night
   pen.fill_text(text, x, y + 4.0)

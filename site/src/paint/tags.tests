@@ -1,7 +1,13 @@
 import test_tabs { BrowserTab, css, wait }
-import ../helpers { canvas_of, caption, frame_pixel, open_museum, outlined_frames }
+import ../helpers {
+  canvas_of, caption, frame_pixel, open_museum, open_still_museum, outlined_frames, point_at_frame,
+  press_all,
+}
 import ../rules/address { Address, Spot }
+import ../rules/guide { place_of, ranking }
+import ../rules/hanging { address_of }
 import ../rules/level
+import ../rules/postcards { Postcard }
 import ../space/camera { Camera }
 import ../space/cast { Cast }
 import ../space/stage { Stage }
@@ -29,6 +35,7 @@ test "the tag outlines and names the target, at the size of place that can be pi
     camera: Camera.framing(here, shown, Stage {}),
     cast: Cast(here, here),
     target,
+    target_number: none,
     mark: none,
     is_on_trip: false,
     warp: 0.0,
@@ -40,12 +47,41 @@ test "the tag outlines and names the target, at the size of place that can be pi
   expect Scene { ..scene, target: none }.target_tag() is none
 }
 
-// Points at the middle of a place, and reads the pixels at the end of the tag that appears under
-// it, where its letter and its digit are. They depend on the font, so tags are only compared.
-fn tag_under(tab: BrowserTab, middle: (F64, F64), height: F64) -> List<Int> {
+test "a frame's tag has the guide's number after its name, and a room's has none" {
+  (postcard, shown, column, row, words) = each(
+    (Postcard.cat, level.room, 5, 1, "Frame F2, No. 1"),
+    (Postcard.cat, level.room, 1, 0, "Frame B1, No. 32"),
+    (Postcard.cat, level.room, 2, 1, "Frame C2, No. 2"),
+    (Postcard.cat, level.room, 7, 3, "Frame H4, No. 2"),
+    (Postcard.cat, level.frame, 7, 3, "Frame H4, No. 2"),
+    (Postcard.cat, level.floor, 7, 3, "Room C"),
+    (Postcard.cat, level.wing, 7, 3, "Room C"),
+    (Postcard.heart, level.room, 1, 0, "Frame B1, No. 18"),
+  )
+  here = address_of(postcard.picture())
+  target = here.with_spot(level.frame, Spot { column, row })
+  scene = Scene {
+    camera: Camera.framing(here, shown, Stage {}),
+    cast: Cast(here, here),
+    target,
+    target_number: place_of(ranking(here), target),
+    mark: none,
+    is_on_trip: false,
+    warp: 0.0,
+    stage: Stage {},
+    pixel_ratio: 1.0,
+  }
+
+  expect scene.target_tag().map(tag => tag.1) == some(words)
+}
+
+// Points at the middle of a place, and reads the pixels of the tag that appears under it, where its
+// letter and its digit are. That's `offset` from the middle. They depend on the font, so tags are
+// only compared.
+fn tag_under(tab: BrowserTab, middle: (F64, F64), height: F64, offset: F64 = 8.0) -> List<Int> {
   tab.point_at(css("#halls"), middle.0, middle.1)
   wait(1s)
-  (left, top) = (middle.0 + 8.0, middle.1 + height / 2.0 + 7.0)
+  (left, top) = (middle.0 + offset, middle.1 + height / 2.0 + 7.0)
   reds = List.filled_by(20 * 10, i => {
     tab.color_at(css("#halls"), left + F64(i % 20), top + F64(i / 20)).r
   })
@@ -64,12 +100,12 @@ fn click(tab: BrowserTab) {
 test "each frame has its own tag, which is the same once a click has gone there" with test_tabs {
   tab = open_museum()
   (b3, c3) = (frame_pixel(canvas_of(tab), "B3"), frame_pixel(canvas_of(tab), "C3"))
-  other = tag_under(tab, c3, 88.0)
-  from_afar = tag_under(tab, b3, 88.0)
+  other = tag_under(tab, c3, 88.0, offset: -18.0)
+  from_afar = tag_under(tab, b3, 88.0, offset: -18.0)
   expect from_afar != other
   click(tab)
   expect outlined_frames(tab) == ["B3"]
-  expect tag_under(tab, b3, 88.0) == from_afar
+  expect tag_under(tab, b3, 88.0, offset: -18.0) == from_afar
 }
 
 test "a district's tag is also the same once a click has gone there" with test_tabs {
@@ -84,4 +120,80 @@ test "a district's tag is also the same once a click has gone there" with test_t
   expect caption(tab)[0] == "Galaxy B3"
   tab.type("Zoom", "25")
   expect tag_under(tab, b3, plot) == from_afar
+}
+
+// The ends of a frame's tag, found from a pixel that's just inside its top.
+fn span_of_tag(tab: BrowserTab, x: F64, y: F64) -> (F64, F64) {
+  var left = x, right = x
+  while left > 0.0 and tab.color_at(css("#halls"), left - 1.0, y).r == 250 { left -= 1.0 }
+  while tab.color_at(css("#halls"), right + 1.0, y).r == 250 { right += 1.0 }
+  (left, right)
+}
+
+// Reads three rows of the right end of the tag under a frame, without moving the pointer.
+fn number_under(tab: BrowserTab, frame: Str) -> List<Int> {
+  wait(1s)
+  (x, y) = frame_pixel(canvas_of(tab), frame)
+  (left, right) = span_of_tag(tab, x, y + 48.0)
+  expect right - left > 80.0
+  List.filled_by(3 * 16, i => {
+    tab.color_at(css("#halls"), right - F64(i % 16), y + 52.0 + 3.0 * F64(i / 16)).r
+  })
+}
+
+test "pointing at frames for their numbers never moves her" with test_tabs {
+  tab = open_museum()
+  for frame in ["F2", "B1", "C2", "H4"] {
+    point_at_frame(tab, frame)
+    wait(1s)
+    (x, y) = frame_pixel(canvas_of(tab), frame)
+
+    // Only a tag that has a number reaches this far.
+    expect tab.color_at(css("#halls"), x + 42.0, y + 49.0).r == 250
+  }
+
+  expect tab.address() == "/" and outlined_frames(tab) == ["H4"]
+}
+
+// Frame C2 is No. 2 in the cat's room, and No. 1 through the door.
+test "under a pointer that's still, the number follows her into another room" with test_tabs {
+  set_time_limit(120s)
+  tab = open_still_museum()
+  point_at_frame(tab, "C2")
+  at_the_cat = number_under(tab, "C2")
+  tab.press("left")
+  expect number_under(tab, "C2") == at_the_cat
+  press_all(tab, "right right")
+  expect number_under(tab, "C2") != at_the_cat
+  tab.press("left")
+  expect number_under(tab, "C2") == at_the_cat
+}
+
+test "a frame in another room has only its name, until she's in that room" with test_tabs {
+  tab = open_still_museum()
+  tab.resize(1280, 1000)
+  wait(1s)
+
+  // A room is 512 pixels high, so this is Frame A4 of the one below.
+  (x, top_row) = frame_pixel(canvas_of(tab), "A4")
+  tab.point_at(css("#halls"), x, top_row + 512.0)
+  wait(1s)
+  (left, right) = span_of_tag(tab, x, top_row + 512.0 + 48.0)
+  click(tab)
+  point_at_frame(tab, "A4")
+  wait(1s)
+  (new_left, new_right) = span_of_tag(tab, x, top_row + 48.0)
+  expect right - left > 40.0 and new_right - new_left > right - left + 25.0
+}
+
+// In this window a square is three pixels, and the camera leans toward her end of the room.
+test "a frame's tag is whole at either side of the stage" with test_tabs {
+  (keys, x) = each(("", 10.0), ("left left left left left left left", 545.0))
+  tab = open_still_museum()
+  tab.resize(900, 700)
+  press_all(tab, keys)
+  tab.point_at(css("#halls"), x, 310.0)
+  wait(1s)
+  (left, right) = span_of_tag(tab, x, 352.0)
+  expect left > 0.0 and right < canvas_of(tab).width - 1.0 and right - left > 80.0
 }

@@ -5,6 +5,7 @@ import extra/gestures
 import ../paint/scene { Painter, Scene }
 import ../paint/tags { pin_rect }
 import ../pointing
+import ../rules/guide { place_of }
 import ../rules/level
 import ../space/camera { Rect }
 import ../space/mark { Mark, Surroundings }
@@ -27,6 +28,8 @@ live target = if @mouse is some((x, y)) and not visit.is_moving and not is_on_ma
 } else {
   none
 }
+
+live target_number = if @target is some(address) { place_of(visit.ranking, address) } else { none }
 
 pub view Halls() {
   <canvas
@@ -96,6 +99,7 @@ fn animate(canvas: HTMLCanvasElement) {
       camera: visit.camera,
       cast: visit.cast,
       target: @target,
+      target_number: @target_number,
       mark: @next_mark,
       is_on_trip: visit.is_on_trip,
       warp: visit.warp,
