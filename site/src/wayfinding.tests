@@ -254,3 +254,20 @@ test "on the lowest phones too, the halls, Next and the first line are in sight 
 
   expect not canvas_of(tab).overlaps(tab.bounding_box(css(".next")))
 }
+
+test "there's no distance once she has walked there, until she steps away" {
+  set_time_limit(120s)
+  tab = on_the_way_to_the_heart()
+  for _ in 0..38 { tab.press("n") }
+  expect tab.is_visible(arrived) and tab.texts(css(".length")).join("") == ""
+  tab.press("left")
+  expect tab.texts(css(".length")) == ["It's 5 meters from you, or 3 seconds on foot."]
+}
+
+test "Go to the start stays when a step away and back takes the flight's distance away" {
+  tab = at_the_heart()
+  expect tab.has_text(css(".length"), "from where you set out")
+    and tab.is_visible("Go to the start")
+  press_all(tab, "left right")
+  expect tab.texts(css(".length")) == ["Go to the start"]
+}

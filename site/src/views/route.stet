@@ -83,13 +83,16 @@ view Controls(to: Address) {
 }
 
 view Length(to: Address) {
-  meters = meters_between(wayfinding.flown_from else visit.here, to)
+  from = wayfinding.flown_from else visit.here
+  meters = meters_between(from, to)
   origin = if wayfinding.flown_from is none { "you" } else { "where you set out" }
 
   <p class="length">
-    <span>
-      "It's {amounts.distance(meters)} from {origin}, or {amounts.walking_time(meters)} on foot."
-    </span>
+    if from != to {
+      <span>
+        "It's {amounts.distance(meters)} from {origin}, or {amounts.walking_time(meters)} on foot."
+      </span>
+    }
     if trips.start is some(start) and start != visit.here {
       " "
       <button class="link" on.click={trips.return_to_start()}>"Go to the start"</button>
