@@ -271,3 +271,12 @@ test "Go to the start stays when a step away and back takes the flight's distanc
   press_all(tab, "left right")
   expect tab.texts(css(".length")) == ["Go to the start"]
 }
+
+test "asking the desk for the picture at the flight's start sets the destination" {
+  tab = at_the_heart()
+  tab.click("Front desk")
+  tab.click("The cat")
+  tab.click("Fly me to it")
+  tab.press("left")
+  expect lines(tab) == ["1 right to Frame H4"]
+}
