@@ -53,6 +53,7 @@ These are proved, for every picture and address. All but one of the proofs are a
 - **Each press that the first line asks for leaves fewer to go,** whether you go across first or up (directions.stet).
 - ***Walk me there* and *Show the way* never call the function that moves the visitor** (wayfinding.stet). That rests on Stet's experimental model of a page. That nothing else moves her then is only tested.
 - **The guide ranks only the current room.** His ranking has each of its 32 pictures and no others. No picture comes before one that has a higher score, and those that tie are in reading order (guide.stet).
+- **His number for a picture is the same before you step to it as after,** and just the pictures in your room have one (guide.stet). That the page shows it by the right neighbor and in the right tag is only tested.
 - **His score measures symmetry and smoothness.** Symmetry is the share of pairs of squares that match when the picture is folded in half, each way, and smoothness is the share of touching pairs that match. They count equally. Full symmetry goes to just the pictures that are their own mirror image both ways, and full smoothness to just those of one color. A picture that's better in one way and no worse in the other never ranks lower (order.stet, guide.stet).
 - **A square counts as settled in a place exactly when all its pictures share it** (hanging.stet). Painting a sign from that is only tested.
 - **These calls always finish, and never panic:** turning a picture into an address and back, writing and reading one, stepping by an arrow key, ranking a room and listing directions. A claim about any other call covers it when it returns.
@@ -61,6 +62,7 @@ These are only tested.
 
 - **A link that has been shared keeps opening at the same picture.** rules/hanging.tests has the whole addresses of eight pictures, which between them pin every square. They were worked out apart from the page's code, and must never change.
 - The percents that are shown, and the places after the first. Tied pictures share a place.
+- That the numbers by the neighbors and under the pointer follow the visitor, and that pointing never moves her. On a phone, a neighbor's number covers no picture.
 - Tidying a pasted address, which may be in lower case, have spaces or hyphens, or be a whole link.
 - The distances and walking times. A picture is a meter wide.
 - Positions, the camera, the flights, the keys and the pad, and that a drawing is kept.
@@ -84,6 +86,7 @@ At run time, Stet checks each index, sum and conversion that it hasn't proved sa
 - *Fly me to it* sets no destination if she's already there, since there's no flight.
 - A place counts as out of sight or covered when its middle is off the canvas, or under the caption or the zoom bar. The mark's name and its arrow lie in a gap between two rows of pictures or signs, so they're small on a small screen. While a zoom fades one level into the next, they keep off the squares of the level that the caption names.
 - In a narrow window, *Next* and a copy of the first line stay at the foot of the window while *Directions* is open.
+- A screen reader hears a neighbor's number in its button's name, as "Step right, No. 8". A frame's tag slides in from the canvas's side, so that its number isn't cut short. The frame that has the green mark has no tag, so the pointer shows no number there.
 - Only folding in half counts as symmetry, so a diagonal or a pinwheel gets no credit for its own kind.
 - One kept drawing is enough. Each tab keeps its own drawing through a reload, and a new tab starts with the one that was changed last. So if two tabs are closed, only that one is kept. Undo doesn't outlast a reload.
 
