@@ -41,29 +41,29 @@ It's written as 43 pairs such as `F6`, from the largest district down to the fra
 
 ## The rules, and how they're kept
 
-These are proved, for every picture and address. All but one of the proofs are about the functions in rules/, and stop where the page calls them.
+These are proved, for every picture and address. The proofs cover how the answers are worked out. That the page starts from the right address, and shows each answer in the right spot and the right words, is only tested. So are the names of places, such as "Frame D2".
 
 - **Every picture has exactly one address.** Turning either into the other and back loses nothing, and no picture hangs twice (hanging.stet).
-- **Writing an address down loses nothing either.** Its 86 characters read back as the same address, and, once a pasted one has been tidied, no other text does. Its pairs are the spots of the places that it's in (notation.stet).
-- **The squares are taken from the middle outward,** and in reading order where they're equally far (hanging.stet). The rest of what keeps an old link working is only tested.
+- **Writing an address down loses nothing either.** Its 86 characters read back as the same address, and it has no other spelling. Its pairs say which districts, floor, room and frame it's in (notation.stet). Tidying what you paste, which comes first, is only tested.
+- **An address colors the squares from the middle outward,** and in reading order where they're equally far (hanging.stet). An old link depends on that order. The rest of what keeps it working is only tested.
 - **Neighboring frames differ by exactly one square.** That holds along a wall and up and down it, and through doorways and ceilings (hanging.stet).
-- **Places have the sizes above, and a step goes exactly one place,** whether that's a frame, a room or a galaxy. It keeps your spot in the place, and is refused only at the outer wall. An arrow key takes one such step: a frame up close, a room when a floor or a wing is showing, and one of a district's parts beyond that (level.stet, address.stet, directions.stet).
-- **The directions lead to the picture, from anywhere.** For each line, zoom to where it's walked and press the arrows as often as it says. You never meet the outer wall, each line ends in the destination's own place of that level, and the last ends at its frame. The largest moves come first, none is over seven places either way, and none is a floor's (directions.stet). Putting the lines into words is only tested.
-- **No other such list is better.** None has fewer presses, or as many in fewer lines, or ties in both and has larger places sooner (directions.stet).
+- **Places have the sizes above, and an arrow key goes exactly one place:** a frame up close, a room when a floor or a wing is showing, and one of a district's parts beyond that. It keeps your spot in the place, and is refused only at the outer wall (level.stet, address.stet, directions.stet).
+- **The directions lead to the picture, from anywhere.** For each line, zoom to where it's walked and press the arrows as often as it says. You never meet the outer wall, and each line ends in the district, room or frame that holds the picture. Larger places come first, no line goes over seven places either way, and floors have no line (directions.stet).
+- **No list that keeps those promises is shorter.** None has fewer presses, or as many in fewer lines, or ties in both and has larger places sooner (directions.stet).
 - **Each press that the first line asks for leaves fewer to go,** whether you go across first or up (directions.stet).
-- ***Walk me there* and *Show the way* never call the function that moves the visitor** (wayfinding.stet). That rests on Stet's experimental model of a page. That nothing else moves her then is only tested.
-- **The guide ranks only the current room.** His ranking has each of its 32 pictures and no others. No picture comes before one that has a higher score, and those that tie are in reading order (guide.stet).
-- **His number for a picture is the same before you step to it as after,** and just the pictures in your room have one (guide.stet). That the page shows it by the right neighbor and in the right tag is only tested.
-- **His score measures symmetry and smoothness.** Symmetry is the share of pairs of squares that match when the picture is folded in half, each way, and smoothness is the share of touching pairs that match. They count equally. Full symmetry goes to just the pictures that are their own mirror image both ways, and full smoothness to just those of one color. A picture that's better in one way and no worse in the other never ranks lower (order.stet, guide.stet).
-- **A square counts as settled in a place exactly when all its pictures share it** (hanging.stet). Painting a sign from that is only tested.
-- **These calls always finish, and never panic:** turning a picture into an address and back, writing and reading one, stepping by an arrow key, ranking a room and listing directions. A claim about any other call covers it when it returns.
+- ***Walk me there* and *Show the way* never move you.** Only part of this is proved: neither takes a step for you itself (wayfinding.stet), and that proof rests on Stet's experimental model of a page. That they set off nothing else that moves you, such as a change of the page's address, is only tested.
+- **The guide ranks only the current room.** His ranking has each of its 32 pictures and no others. Higher scores come first, and those that tie are in reading order (guide.stet).
+- **His number for a picture is the same before you step to it as after,** and just the pictures in your room have one. No. 1 goes to just those with the room's best score (guide.stet). That the other numbers are right, and that tied pictures share them, is only tested.
+- **His score measures symmetry and smoothness.** Symmetry is the share of pairs of squares that match when the picture is folded in half, each way, and smoothness is the share of touching pairs that match. They count equally. Full symmetry goes to just the pictures that are their own mirror image both ways, and full smoothness to just those of one color. A picture that's better in one way and no worse in the other never comes later in his ranking (order.stet, guide.stet).
+- **The squares picked for a district's sign are exactly those that all its pictures share** (hanging.stet).
+- **These calculations always finish, and never crash:** turning a picture into an address and back, writing and reading one, finding where an arrow key leads, ranking a room and listing directions. The rest of the page has no such proof.
 
 These are only tested.
 
 - **A link that has been shared keeps opening at the same picture.** rules/hanging.tests has the whole addresses of eight pictures, which between them pin every square. They were worked out apart from the page's code, and must never change.
-- The percents that are shown, and the places after the first. Tied pictures share a place.
+- The percents that are shown.
 - That the numbers by the neighbors and under the pointer follow the visitor, and that pointing never moves her. On a phone, a neighbor's number covers no picture.
-- Tidying a pasted address, which may be in lower case, have spaces or hyphens, or be a whole link.
+- That a pasted address may be in lower case, have spaces or hyphens, or be a whole link.
 - The distances and walking times. A picture is a meter wide.
 - Positions, the camera, the flights, the keys and the pad, and that a drawing is kept.
 - What sets, keeps and drops the destination, that the list, the count and the mark follow the visitor, and that *Next*, N and a click walk a whole line.
