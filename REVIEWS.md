@@ -1,5 +1,36 @@
 # Reviews
 
+## 2027-01-09, at d2a77f7
+
+A second review, of what the one below didn't try. It found one bug, which is rare and loses nothing. The code hasn't changed, so that review's bug still stands.
+
+### The bug
+
+**After the browser resets its graphics, the halls go dark, and then her room's frames are empty.** A browser does that when its graphics process or the driver restarts. Here it was forced, so how often a visitor would meet it wasn't measured.
+
+- **Input:** Start Chromium with `--use-gl=angle --use-angle=swiftshader --enable-gpu --enable-gpu-rasterization --ignore-gpu-blocklist --enable-unsafe-swiftshader`, so that it accelerates the canvas as it would with a graphics card. Open the page at 1280 by 800, and send the DevTools command `Browser.crashGpuProcess`. Wait for the canvas's `contextrestored` event, and then press Left.
+- **Right answer:** The room of cats is back once the canvas is, and at the latest after her step. SPEC.md hangs a picture at every address, and the rest of the page is still running.
+- **What it did:** The halls were still blank 12 seconds later, with no message. After Left, the walls, the people and the rosette came back, but all 32 frames were plain brown, and so were those of the room below. The rings were round squares that weren't there. *Show me*, *My room*, and zooming in, or out to the wing and back, left them empty. A reload brought the pictures back, and so did a flight away and Back. The halls went blank in three runs of three.
+
+### For the owner to decide
+
+Each was seen, and may be what you want.
+
+- **Wheeling all the way out and back in can lose her place, though the mouse never moves.** Rest the pointer on the cat (at 832, 188), wheel out as far as it goes, and wheel in to a room. She's 9 sextillion light-years from the cat, since the pin slides from under the pointer at the last level. Neither *My room* nor Back returns her, so a picture that she had strolled to is lost. It happened only with the pointer toward a side of the canvas, and not when she turned back at the annex.
+- **A click that's just too late for *Skip the flight* takes her off her picture.** Fly to the boat, and click that button's spot a tenth of a second after landing. It has become *Show me*, so she goes to Frame A1, the panel says "You've wandered off", and the list of the way she was flown is gone. A double click there is harmless.
+- **After a click on the zoom bar's slider, the arrow keys zoom and don't walk,** even after N, G or 0. The tests ask for that, but README.md says that the arrow keys never change the zoom, and the directions have her zoom and then press them.
+- **A reload can swap the drawing when a tab has visited twice.** Pick the heart, leave the page, open it again in that tab, and pick the boat. Go Back to the first visit: the pad has the heart, and after a reload it has the boat.
+
+### What was tried
+
+The built site ran in headless Chromium on a real clock. Phones were window sizes and simulated touch. Nothing panicked.
+
+- **The canvas, against a model that was written apart from the page's code:** 984 signs, at all 41 levels that show them, on screens of 0.75, 1, 1.25 and 1.5 pixels to the point. Every square agreed, as did the pictures read in four rooms, and 164 clicks on signs went to the right address. Drawings tapped on the pad in four windows flew to the model's addresses.
+- **Gestures:** 240 at random with up to four fingers, some cancelled, fingers that meet and cross, and huge turns of the wheel. Double clicks and taps on buttons that give way to others did no harm, and quick clicks on *Next* and on a neighbor each counted.
+- **Keys:** signs and digits from other layouts, Caps Lock, shortcuts and undo in the address box and the leaflet, a button that's disabled under the focus, and Back from a flight that began straight after a held key.
+- **What's kept:** 260 undos, several tabs, a tab closed straight after a change, and spoiled values in storage.
+- **The device:** high contrast, large fonts, windows from 280 to 3840 wide, and a phone that's frozen and turned in mid-flight. At 280 wide the guide's words are a line too tall for his bar. The script's memory didn't grow over 2,000 steps.
+
 ## 2027-01-09, at a4c194a
 
 One small bug, in what a double click does. None was found in the addresses, the guide or the directions.
