@@ -3,7 +3,7 @@
 A web page that hangs all 2²⁵⁶ black-and-white pictures of sixteen by sixteen squares. Walk its rooms, zoom out through 44 levels to the whole building, or draw something at the front desk and be flown to where it has always hung.
 
     stet run --watch    # serves it at http://127.0.0.1:8080
-    stet test           # runs the tests, which need Chromium
+    stet test --scripts # runs the tests, which need Chromium
     stet prove          # proves the claims
     stet release        # writes the site to site/dist
 
@@ -18,7 +18,7 @@ It's written in Stet, whose pages are experimental. It has been tried only in Ch
 - **Draw** on the pad, or pick a postcard, and press *Fly me to it* or *Walk me there*. *Take me anywhere* shows what nearly all of the museum is like.
 - **Follow** the *Directions* with the arrow keys, or a line at a time by clicking the green mark, *Next* or N.
 - **Walk** with the arrow keys, by dragging, or by clicking a frame, a room or a sign.
-- **Zoom** with the wheel, a pinch, the zoom bar, or + and -. A district's sign shows the squares that all its pictures share, and is gray where they vary.
+- **Zoom** with the wheel, a pinch, the zoom bar, or + and -. Wheeling out and back in never moves you while the pointer rests in your room. To go elsewhere, move the pointer there and wheel in. A district's sign shows the squares that all its pictures share, and is gray where they vary.
 - **The guide** pins a rosette on the most orderly picture in your room. *This picture* has the scores and his top five.
 - **His number** for a picture in your room shows before you step to it: by each neighbor in *This picture*, and in the tag under the pointer. It's the one that the picture's label gives, and looking at it never moves you.
 - **Share** a picture by its link, since the page's address follows you from frame to frame. Until you first move it's the site's bare address, which opens at the cat but can't be pasted at the desk. Back undoes a flight.
@@ -66,6 +66,7 @@ These are only tested.
 - That a pasted address may be in lower case, have spaces or hyphens, or be a whole link.
 - The distances and walking times. A picture is a meter wide.
 - Positions, the camera, the flights, the keys and the pad, and that a drawing is kept.
+- That wheeling out and back in never moves her, for drawn addresses, windows, spots and distances (test/wheel.mjs).
 - What sets, keeps and drops the destination, that the list, the count and the mark follow the visitor, and that *Next*, N and a click walk a whole line.
 - That the mark is off every square and its name is in sight, for generated windows, zooms and drags.
 - That a room's pictures are clear of the caption and the zoom bar, in forty sizes of window, and that what you ask for is scrolled into sight, in four.
@@ -81,6 +82,7 @@ At run time, Stet checks each index, sum and conversion that it hasn't proved sa
 - The page opens in the cat's room, and the front desk is always at hand.
 - The pointer can't break off a flight from the desk or a link, but *Skip the flight* lands it, and Escape lands any flight. A long one takes about ten seconds, and shows streaks in place of the districts, which would strobe. A click on the streaks does nothing. If the device asks for reduced motion, the camera jumps.
 - Up close, the visitor strolls along with a drag. Further out she stays where she is, unless you click a place, use the arrow keys, or zoom by the bar or a key while she's out of sight.
+- Wheeling or pinching in to a room or a frame brings her along once she's out of sight. But after the wheel has gone out from a spot of her room, it leaves her where she is however far it comes back in, until the pointer moves or something else moves the view. A mouse is in the same spot within 8 pixels.
 - A reload keeps the last flight's start too, so Back still keeps the destination. It doesn't keep the list of the way she was flown. A return doesn't count as the last flight, so Forward after it sets the destination again.
 - Only Back, Forward, a link and *Go to the start* can be a return. Asking the desk for the picture at the last flight's start isn't one, so it sets the destination.
 - *Fly me to it* sets no destination if she's already there, since there's no flight.
@@ -92,7 +94,7 @@ At run time, Stet checks each index, sum and conversion that it hasn't proved sa
 
 ## The code
 
-It's all in site/src.
+The page is all in site/src. The scripts in test/ drive the built site in Chromium, for what a page test can't do.
 
 | | |
 |-|-|

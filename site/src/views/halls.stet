@@ -77,6 +77,7 @@ fn click(x: F64, y: F64) {
 
 fn move_pointer(event: PointerEvent) {
   if @pointers.move(event) is some(motion) { pointing.follow(motion) }
+  pointing.hover(event.x, event.y)
   @mouse = if event.touch or @pointers.count() > 0 { none } else { (event.x, event.y) }
 }
 
@@ -84,7 +85,7 @@ fn move_pointer(event: PointerEvent) {
 fn turn_wheel(event: PointerEvent) {
   var motion = gestures.wheel(event, always_zooms: true)
   if visit.camera.level() > level.wing + 1 { motion.scale = motion.scale.powi(3) }
-  pointing.follow(motion)
+  pointing.follow_wheel(motion)
 }
 
 fn animate(canvas: HTMLCanvasElement) {
