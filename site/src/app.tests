@@ -1,6 +1,7 @@
-import test_tabs { css, wait }
+import test_tabs { BrowserTab, css, wait }
 import ./helpers {
-  canvas_of, frame_pixel, open_museum, outlined_frames, picture_on_wall, prize_frames,
+  canvas_of, caption, frame_pixel, on_the_way_to_the_heart, open_museum, open_still_museum,
+  outlined_frames, picture_on_wall, press_all, prize_frames, to_go,
 }
 import ./rules/picture { Picture }
 import ./rules/postcards { Postcard }
@@ -62,6 +63,46 @@ test "the arrow keys work the tabs and the zoom bar, and don't also walk" {
   expect tab.is_visible("Copy link")
   tab.press_in("Zoom", "right")
   expect tab.value("Zoom") == "2" and tab.address() == "/"
+}
+
+test "after a click on a tab, the arrow keys walk" {
+  tab = open_still_museum()
+  tab.click("The cat")
+  press_all(tab, "left left down")
+  for button in ["Walk me there", "This picture", "Directions"] { tab.click(button) }
+  press_all(tab, "right right up")
+  expect tab.is_visible("Here it is. It has always hung here.")
+}
+
+test "after a click on the slider, they walk too" {
+  tab = on_the_way_to_the_heart()
+  tab.click("Zoom")
+  press_all(tab, "n right right right up up up")
+  expect caption(tab)[0] == "Aeon C3" and to_go(tab) == "36 lines, 214 presses to go"
+}
+
+fn reach_by_tab_key(tab: BrowserTab, control: Str) {
+  for _ in 0..40 {
+    tab.press("tab")
+    if tab.is_focused(control) { return }
+  }
+
+  panic("the Tab key reaches every control")
+}
+
+test "whoever reaches the tabs or the slider by the Tab key works them, even after a click" {
+  tab = open_still_museum()
+  if each(false, true) { tab.click("Front desk") }
+  reach_by_tab_key(tab, "Front desk")
+  tab.press("right")
+  expect tab.is_visible("Copy link")
+
+  // Enter clicks the tab, but not with a pointer.
+  press_all(tab, "enter left")
+  expect tab.is_visible("Fly me to it")
+  reach_by_tab_key(tab, "Zoom")
+  tab.press("right")
+  expect caption(tab)[0] == "Floor 6" and tab.address() == "/"
 }
 
 test "+ zooms in, on a keyboard where it takes Shift" {
