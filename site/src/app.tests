@@ -1,4 +1,4 @@
-import test_tabs { BrowserTab, css, wait }
+import test_tabs { BoundingBox, BrowserTab, css, wait }
 import ./helpers {
   canvas_of, caption, frame_pixel, on_the_way_to_the_heart, open_museum, open_still_museum,
   outlined_frames, picture_on_wall, press_all, prize_frames, to_go,
@@ -79,6 +79,61 @@ test "after a click on the slider, they walk too" {
   tab.click("Zoom")
   press_all(tab, "n right right right up up up")
   expect caption(tab)[0] == "Aeon C3" and to_go(tab) == "36 lines, 214 presses to go"
+}
+
+// Whether each arrow key moves her, and leaves the zoom and the panel as they were.
+fn do_the_arrows_walk(tab: BrowserTab) -> Bool {
+  settings = (tab.value("Zoom"), tab.texts(css("[aria-selected=true]")))
+  ["left", "down", "right", "up"].all(key => {
+    before = tab.address()
+    tab.press(key)
+    tab.address() != before
+      and (tab.value("Zoom"), tab.texts(css("[aria-selected=true]"))) == settings
+  })
+}
+
+type Press = click | tap | drag_off
+
+fn press_box(tab: BrowserTab, box: BoundingBox, how: Press) {
+  (x, y) = (box.x + box.width / 2.0, box.y + box.height / 2.0)
+  if how == :tap {
+    tab.finger_down(css("main"), x, y)
+    return tab.finger_up()
+  }
+
+  tab.point_at(css("main"), x, y)
+  tab.pointer_down()
+  if how == :drag_off { tab.point_at(css("main"), x - 40.0, y - 60.0) }
+  tab.pointer_up()
+}
+
+test "however a control outside the panel's page is pressed, the arrow keys then walk" {
+  set_time_limit(120s)
+  how = each(Press.all)
+  tab = open_still_museum()
+  for box in tab.bounding_boxes(css(".halls :is(button, input), [role=tab]")) {
+    press_box(tab, box, how)
+    expect (box, do_the_arrows_walk(tab)) == (box, true)
+  }
+}
+
+// The pad and the address box keep their keys, and Redraw it leads to the pad.
+test "so they do after a click on the controls of each page of the panel" {
+  set_time_limit(120s)
+  page = each("Front desk", "This picture", "Directions")
+  controls = css(".page :is(a, button, input, select):not(form *, .row :last-child)")
+  tab = on_the_way_to_the_heart()
+  tab.click(page)
+
+  // Some of them take others away, and some open another page.
+  var pressed = 0
+  while pressed < tab.count(controls) {
+    box = tab.bounding_boxes(controls)[pressed]
+    press_box(tab, box, :click)
+    expect (box, do_the_arrows_walk(tab)) == (box, true)
+    pressed += 1
+    tab.click(page)
+  }
 }
 
 fn reach_by_tab_key(tab: BrowserTab, control: Str) {
