@@ -17,7 +17,7 @@ It's written in Stet, whose pages are experimental. It has been tried only in Ch
 
 - **Draw** on the pad, or pick a postcard, and press *Fly me to it* or *Walk me there*. *Take me anywhere* shows what nearly all of the museum is like.
 - **Follow** the *Directions* with the arrow keys, or a line at a time by clicking the green mark, *Next* or N.
-- **Walk** with the arrow keys, by dragging, or by clicking a frame, a room or a sign.
+- **Walk** with the arrow keys, by dragging, or by clicking a frame, a room or a sign. The arrows still walk after you click a tab or the zoom bar's slider. But if you reach the tabs or the slider by the Tab key, the arrows work those. The pad and the address box keep their keys too.
 - **Zoom** with the wheel, a pinch, the zoom bar, or + and -. Wheeling out and back in never moves you while the pointer rests in your room. To go elsewhere, move the pointer there and wheel in. A district's sign shows the squares that all its pictures share, and is gray where they vary.
 - **The guide** pins a rosette on the most orderly picture in your room. *This picture* has the scores and his top five.
 - **His number** for a picture in your room shows before you step to it: by each neighbor in *This picture*, and in the tag under the pointer. It's the one that the picture's label gives, and looking at it never moves you.
@@ -31,7 +31,7 @@ It's written in Stet, whose pages are experimental. It has been tried only in Ch
 - **The list is the shortest that keeps these promises:** larger places come first, no line goes over seven places either way, each ends in the destination's own place of its level, and floors have no line. Shortest means the fewest presses, then the fewest lines, then larger places sooner.
 - ***Show the way*** zooms to where the first line is walked: your room for a frame, your wing for a room, and otherwise one level above the place that it names. It never moves you.
 - **The mark** outlines and names the first line's place whenever that level is showing, but not in a flight. If the place is out of sight or covered, an arrow at the edge points to it and names it. Neither hides a square of a picture or a sign.
-- **Walking a whole line** shows the way for the next, or your room after the last. The arrow keys never change the zoom, and no walking adds to Back's history.
+- **Walking a whole line** shows the way for the next, or your room after the last. Walking by the arrow keys never changes the zoom, and no walking adds to Back's history.
 
 ## How it's laid out
 
@@ -67,6 +67,7 @@ These are only tested.
 - The distances and walking times. A picture is a meter wide.
 - Positions, the camera, the flights, the keys and the pad, and that a drawing is kept.
 - That wheeling out and back in never moves her, for drawn addresses, windows, spots and distances (test/wheel.mjs).
+- That the arrow keys walk after a pointer has pressed a tab, the slider or a button.
 - What sets, keeps and drops the destination, that the list, the count and the mark follow the visitor, and that *Next*, N and a click walk a whole line.
 - That the mark is off every square and its name is in sight, for generated windows, zooms and drags.
 - That a room's pictures are clear of the caption and the zoom bar, in forty sizes of window, and that what you ask for is scrolled into sight, in four.

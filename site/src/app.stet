@@ -16,6 +16,9 @@ view Page() {
     on.keydown={
       if @listener.press(event, commands.commands) is some(request) { commands.run(request) }
     }
+    on.pointerup={commands.free_arrow_keys()}
+    // A tap gives the focus only after its finger has lifted.
+    on.mouseup={commands.free_arrow_keys()}
   >
     <Masthead/>
     <section class="halls">

@@ -1,4 +1,5 @@
 // The keyboard's shortcuts.
+import browser
 import widgets/shortcuts { Command }
 import ./desk
 import ./rules/address { Heading }
@@ -47,6 +48,13 @@ pub fn run(request: Request) {
     :undo => at_desk(() => desk.undo_change())
     :redo => at_desk(() => desk.redo_change())
   }
+}
+
+// The tabs and the slider take the arrow keys while they have the focus, so a pointer doesn't leave
+// it there. Dropping it scrolls nothing, and the Tab key still goes on from the same place.
+pub fn free_arrow_keys() {
+  focused = document.active_element else return
+  if focused.matches("[role=tab], [type=range]") { focused.blur() }
 }
 
 // The drawing isn't changed out of sight.
