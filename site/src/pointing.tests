@@ -1,3 +1,4 @@
+import random
 import test_tabs { BrowserTab, css, wait }
 import ./helpers {
   canvas_of, caption, frame_pixel, on_the_way_to_the_heart, open_museum, open_still_museum,
@@ -47,4 +48,65 @@ test "a double click on a frame goes up close to it" {
   tab = open_museum()
   double_click_at(tab, frame_pixel(canvas_of(tab), "D2"), 250ms)
   expect caption(tab)[0] == "Frame D2" and tab.address().ends_with("E5C6D2")
+}
+
+fn tap_at(tab: BrowserTab, pixel: (F64, F64)) {
+  tab.finger_down(css("#halls"), pixel.0, pixel.1)
+  tab.finger_up()
+}
+
+// It's clear of the zoom bar.
+fn some_pixel(edit rng: random.Rng) -> (F64, F64) {
+  (F64(20 + rng.below(896)), F64(20 + rng.below(640)))
+}
+
+fn land_at_zoom(tab: BrowserTab, zoom: Int) {
+  tab.type("Zoom", "{zoom}")
+  tab.press("escape")
+}
+
+test "at any zoom and spot, a second click or tap moves her no further, and goes close to a frame" {
+  set_time_limit(120s)
+  is_finger = each(false, true)
+  var rng = random.new(if is_finger { 1 } else { 2 })
+  tab = on_the_way_to_the_heart()
+  tab.set_reduced_motion(false)
+  for zoom in [41, 0, 0, 1, 1, 1, 2, 2, 3, 4, 4, 20, 43, 44] {
+    land_at_zoom(tab, zoom)
+    (x, y) = some_pixel(edit rng)
+    if is_finger { tap_at(tab, (x, y)) } else { click_at(tab, (x, y)) }
+    expected = (tab.address(), if zoom <= 1 { "0" } else { tab.value("Zoom") })
+    wait(Duration.from_ms(rng.below(500)))
+
+    // A finger comes down less exactly than a mouse stays.
+    if is_finger { tap_at(tab, (x + 12.0, y - 12.0)) } else { click_at(tab, (x - 2.0, y + 2.0)) }
+    expect (zoom, (tab.address(), tab.value("Zoom"))) == (zoom, expected)
+    tab.press("escape")
+    wait(600ms)
+  }
+}
+
+test "a click counts if it's elsewhere, or over half a second after the last that did" {
+  tab = open_still_museum()
+  for frame in ["B2", "C2"] { click_at(tab, frame_pixel(canvas_of(tab), frame)) }
+  expect caption(tab)[0] == "Room C" and tab.address().ends_with("C2")
+
+  // Of these, the first and the third count.
+  land_at_zoom(tab, 20)
+  for _ in 0..4 {
+    click_at(tab, (400.0, 300.0))
+    wait(260ms)
+  }
+
+  expect tab.value("Zoom") == "18"
+}
+
+test "quick clicks on Next and on a neighbor each count" {
+  tab = on_the_way_to_the_heart()
+  tab.set_reduced_motion(false)
+  tab.double_click("Next")
+  expect to_go(tab) == "36 lines, 214 presses to go"
+  tab.click("This picture")
+  tab.double_click(css(".to-left"))
+  expect tab.address().ends_with("F4")
 }
