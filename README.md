@@ -18,6 +18,7 @@ It's written in Stet, whose pages are experimental. It has been tried only in Ch
 - **Draw** on the pad, or pick a postcard, and press *Fly me to it* or *Walk me there*. *Take me anywhere* shows what nearly all of the museum is like.
 - **Follow** the *Directions* with the arrow keys, or a line at a time by clicking the green mark, *Next* or N.
 - **Walk** with the arrow keys, by dragging, or by clicking a frame, a room or a sign. The arrows still walk after you click a tab or the zoom bar's slider. But if you reach the tabs or the slider by the Tab key, the arrows work those. The pad and the address box keep their keys too.
+- **A double click or tap** on the canvas leaves you where its first click put you, and on a frame it goes up close. Quick clicks on *Next* or a neighbor each count.
 - **Zoom** with the wheel, a pinch, the zoom bar, or + and -. Wheeling out and back in never moves you while the pointer rests in your room. To go elsewhere, move the pointer there and wheel in. A district's sign shows the squares that all its pictures share, and is gray where they vary.
 - **The guide** pins a rosette on the most orderly picture in your room. *This picture* has the scores and his top five.
 - **His number** for a picture in your room shows before you step to it: by each neighbor in *This picture*, and in the tag under the pointer. It's the one that the picture's label gives, and looking at it never moves you.
@@ -67,6 +68,7 @@ These are only tested.
 - The distances and walking times. A picture is a meter wide.
 - Positions, the camera, the flights, the keys and the pad, and that a drawing is kept.
 - That wheeling out and back in never moves her, for drawn addresses, windows, spots and distances (test/wheel.mjs).
+- That a double click or tap moves her just once, at drawn spots and speeds.
 - That the arrow keys walk after a pointer has pressed a tab, the slider or a button.
 - What sets, keeps and drops the destination, that the list, the count and the mark follow the visitor, and that *Next*, N and a click walk a whole line.
 - That the mark is off every square and its name is in sight, for generated windows, zooms and drags.
@@ -83,7 +85,8 @@ At run time, Stet checks each index, sum and conversion that it hasn't proved sa
 - The page opens in the cat's room, and the front desk is always at hand.
 - The pointer can't break off a flight from the desk or a link, but *Skip the flight* lands it, and Escape lands any flight. A long one takes about ten seconds, and shows streaks in place of the districts, which would strobe. A click on the streaks does nothing. If the device asks for reduced motion, the camera jumps.
 - Up close, the visitor strolls along with a drag. Further out she stays where she is, unless you click a place, use the arrow keys, or zoom by the bar or a key while she's out of sight.
-- Wheeling or pinching in to a room or a frame brings her along once she's out of sight. But after the wheel has gone out from a spot of her room, it leaves her where she is however far it comes back in, until the pointer moves or something else moves the view. A mouse is in the same spot within 8 pixels.
+- Wheeling or pinching in to a room or a frame brings her along once she's out of sight. But after the wheel has gone out from a spot of her room, it leaves her where she is however far it comes back in, until the pointer moves or something else moves the view.
+- A mouse is in the same spot within 8 pixels, and a finger or a pen within 24. A click on the canvas is part of a double one if it's in the same spot as the last that counted, and within half a second of it. So steady clicking still gets her somewhere. Up close, one click on her own frame steps back, and a double one ends up close again.
 - A reload keeps the last flight's start too, so Back still keeps the destination. It doesn't keep the list of the way she was flown. A return doesn't count as the last flight, so Forward after it sets the destination again.
 - Only Back, Forward, a link and *Go to the start* can be a return. Asking the desk for the picture at the last flight's start isn't one, so it sets the destination.
 - *Fly me to it* sets no destination if she's already there, since there's no flight.

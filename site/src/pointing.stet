@@ -5,10 +5,22 @@ import ./rules/level
 import ./space/camera { Camera }
 import ./space/point { Point, middle_of }
 import ./visit
+import ./wayfinding
 
-// These are in pixels. A mouse that has moved no further than `tremble` is in the same spot.
+// These are in pixels. A mouse or a finger that has moved no further than its tremble is in the
+// same spot.
 const pin_reach = 40.0
-const tremble = 8.0
+const mouse_tremble = 8.0
+const finger_tremble = 24.0
+
+// gestures.Taps allows less time than this.
+const double_click_ms = 500.0
+
+// Its spot is in the window, since a click can scroll the page. `frame` is the one that it was on.
+data Click { x: F64, y: F64, time: F64, frame: Address? }
+
+// The second click of a double one doesn't replace it.
+var last_click: Click? = none
 
 // A point of the museum that a gesture holds on to, and the pixel where it was taken.
 data Grip { point: Point, x: F64, y: F64 }
@@ -25,12 +37,30 @@ pub fn target_at(x: F64, y: F64) -> Address? {
   if place.has(x, y) { visit.here.moved_into(visit.part_shown, under) } else { none }
 }
 
-// A click goes into a district or a room, and up to a frame. A second click on that frame goes
-// closer, or steps back.
-pub fn click(x: F64, y: F64) {
+pub fn click(event: PointerEvent, is_on_mark: Bool) {
+  // The first click has set the view moving, so what's under the second isn't what she pointed at.
+  if @last_click is some(first) and first.is_doubled_by(event) {
+    if first.frame == some(visit.here) { visit.go_to(visit.here, level.frame) }
+    return
+  }
+
   // While there are streaks, she can't see what she'd be picking.
-  if visit.is_on_trip or visit.warp > 0.0 { return }
-  target = target_at(x, y) else return
+  target = if visit.is_on_trip or visit.warp > 0.0 { none } else { target_at(event.x, event.y) }
+  frame = if visit.part_shown == level.frame { target } else { none }
+  @last_click = Click { x: event.client_x, y: event.client_y, time: event.time_stamp, frame }
+  if is_on_mark { return wayfinding.walk_first_leg() }
+  if target is some(address) { pick(address) }
+}
+
+fn Click.is_doubled_by(self, event: PointerEvent) -> Bool {
+  tremble = if event.touch or event.pen { finger_tremble } else { mouse_tremble }
+  event.time_stamp - @time <= double_click_ms
+    and (event.client_x - @x).hypot(event.client_y - @y) <= tremble
+}
+
+// A click goes into a district or a room, and up to a frame. One on her own frame goes closer, or
+// steps back.
+fn pick(target: Address) {
   at = visit.camera.level()
   if at > level.room {
     visit.go_to(target, visit.part_shown)
@@ -65,7 +95,7 @@ pub fn follow_wheel(motion: Motion) {
 }
 
 pub fn hover(x: F64, y: F64) {
-  if @spin is some(turns) and (turns.x - x).hypot(turns.y - y) > tremble { @spin = none }
+  if @spin is some(turns) and (turns.x - x).hypot(turns.y - y) > mouse_tremble { @spin = none }
 }
 
 // Far out, the camera stops at the outer wall, and her room slides from under the pointer. So the

@@ -44,7 +44,7 @@ pub view Halls() {
     on.mount={await animate(element)}
     on.pointerdown={if event.button == 0 { @pointers.press(event) }}
     on.pointermove={move_pointer(event)}
-    on.pointerup={if @pointers.lift(event) { click(event.x, event.y) }}
+    on.pointerup={if @pointers.lift(event) { pointing.click(event, is_on_mark(event.x, event.y)) }}
     on.pointercancel={@pointers.cancel(event)}
     on.pointerleave={@mouse = none}
     on.wheel.prevent={turn_wheel(event)}
@@ -70,10 +70,6 @@ fn describe(shown: Mark) -> Text {
 }
 
 fn is_on_mark(x: F64, y: F64) -> Bool { @next_mark is some(shown) and shown.has(x, y) }
-
-fn click(x: F64, y: F64) {
-  if is_on_mark(x, y) { wayfinding.walk_first_leg() } else { pointing.click(x, y) }
-}
 
 fn move_pointer(event: PointerEvent) {
   if @pointers.move(event) is some(motion) { pointing.follow(motion) }
