@@ -2,8 +2,16 @@ import random
 import test_tabs { BrowserTab, css, wait }
 import ./helpers {
   canvas_of, caption, frame_pixel, on_the_way_to_the_heart, open_museum, open_still_museum,
-  outlined_frames, press_all, to_go,
+  outlined_frames, press_all, sign_at, expected_sign, to_go,
 }
+import ./rules/address { Spot }
+import ./rules/hanging { address_of }
+import ./rules/level
+import ./rules/postcards { Postcard }
+import ./space/camera { Camera }
+import ./space/flight { Flight }
+import ./space/point { middle_of }
+import ./space/stage { Stage }
 
 with test_tabs
 
@@ -109,4 +117,45 @@ test "quick clicks on Next and on a neighbor each count" {
   tab.click("This picture")
   tab.double_click(css(".to-left"))
   expect tab.address().ends_with("F4")
+}
+
+test "through a doorway, the caption names only the two rooms" {
+  tab = open_museum()
+  always(
+    () => caption(tab)[0] is "Room C" | "Room D",
+    () => {
+      tab.press("right")
+      wait(2s)
+    },
+  )
+
+  expect caption(tab)[0] == "Room D"
+}
+
+test "a click just after a doorway goes to the frame that's shown under it" {
+  tab = open_museum()
+  tab.press("right")
+  wait(600ms)
+
+  // This works out where the frame should be by now, and the canvas confirms it.
+  stage = Stage.new(canvas_of(tab).width, canvas_of(tab).height)
+  cat = address_of(Postcard.cat.picture())
+  frame = cat
+    .with_spot(level.room, Spot { column: 3, row: 0 })
+    .with_spot(level.frame, Spot { column: 3, row: 1 })
+  var step = Flight(
+    Camera.framing(cat, level.room, stage),
+    Camera.framing(frame, level.room, stage),
+    stage,
+    1.0,
+  )
+  step.advance(0.6)
+  (x, y) = step.camera().pixel_of(middle_of(frame, level.frame), stage)
+  square = stage.scale(step.camera().zoom)
+  expect sign_at(tab, x - 8.0 * square, y - 8.0 * square, square)
+    == expected_sign(frame, [false; 256])
+
+  click_at(tab, (x, y))
+  wait(2s)
+  expect tab.address().ends_with("E5D6D2") and outlined_frames(tab) == ["D2"]
 }
