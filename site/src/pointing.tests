@@ -6,7 +6,7 @@ import ./helpers {
 }
 import ./rules/address { Spot }
 import ./rules/hanging { address_of }
-import ./rules/level
+import ./rules/level { Level }
 import ./rules/postcards { Postcard }
 import ./space/camera { Camera }
 import ./space/flight { Flight }
@@ -70,7 +70,7 @@ fn some_pixel(edit rng: random.Rng) -> (F64, F64) {
 
 fn land_at_zoom(tab: BrowserTab, zoom: Int) {
   tab.type("Zoom", "{zoom}")
-  tab.press("escape")
+  tab.press_in(css("#halls"), "escape")
 }
 
 test "at any zoom and spot, a second click or tap moves her no further, and goes close to a frame" {
@@ -158,4 +158,62 @@ test "a click just after a doorway goes to the frame that's shown under it" {
   click_at(tab, (x, y))
   wait(2s)
   expect tab.address().ends_with("E5D6D2") and outlined_frames(tab) == ["D2"]
+}
+
+// Left and Down both lead out of every place that she's in here, up to her annex.
+fn at_the_middle_of_the_museum() -> BrowserTab { open_museum("/#E5{"A1".repeat(42)}") }
+
+fn names_level(tab: BrowserTab, at: Level) -> Bool { caption(tab)[0].starts_with(level.name(at)) }
+
+test "at any level, steps keep the caption to it, and a click picks what it does at rest" {
+  set_time_limit(120s)
+  (shown, after_click) = each((0, "0"), (1, "1"), (2, "1"), (3, "1"), (4, "3"), (30, "29"))
+  for keys in ["left", "left down", "down ".repeat(17)] {
+    tab = at_the_middle_of_the_museum()
+    land_at_zoom(tab, shown)
+    wait(300ms)
+    always(
+      () => names_level(tab, shown),
+      () => {
+        press_all(tab, keys)
+        wait(600ms)
+      },
+    )
+
+    click_at(tab, (900.0, 200.0))
+    expect (keys, tab.value("Zoom")) == (keys, after_click)
+    tab.close()
+  }
+}
+
+type Step = by_neighbor | by_click | by_key_and_click
+
+test "a step through a doorway keeps to the room however it's taken" {
+  how = each(Step.all)
+  tab = open_museum()
+  tab.click("This picture")
+
+  // This brings the next room's first frames into sight.
+  tab.point_at(css("#halls"), 700.0, 300.0)
+  tab.pointer_down()
+  tab.point_at(css("#halls"), 450.0, 300.0)
+  tab.pointer_up()
+  always(
+    () => names_level(tab, level.room),
+    () => {
+      match how {
+        :by_neighbor => tab.click("Step right")
+        :by_click => click_at(tab, (880.0, 188.0))
+        :by_key_and_click => {
+          tab.press("right")
+          wait(400ms)
+          click_at(tab, (880.0, 300.0))
+        }
+      }
+
+      wait(2s)
+    },
+  )
+
+  expect caption(tab)[0] == "Room D"
 }
