@@ -44,12 +44,17 @@ pub fn click(event: PointerEvent, is_on_mark: Bool) {
     return
   }
 
-  // While there are streaks, she can't see what she'd be picking.
-  target = if visit.is_on_trip or visit.warp > 0.0 { none } else { target_at(event.x, event.y) }
+  target = if can_pick() { target_at(event.x, event.y) } else { none }
   frame = if visit.part_shown == level.frame { target } else { none }
   @last_click = Click { x: event.client_x, y: event.client_y, time: event.time_stamp, frame }
   if is_on_mark { return wayfinding.walk_first_leg() }
   if target is some(address) { pick(address) }
+}
+
+// She can't see what she'd be picking among the streaks, or in a step that began a long way out.
+fn can_pick() -> Bool {
+  is_too_far = visit.camera.level() > max(visit.level_shown + 1, level.wing)
+  not (visit.is_on_trip or visit.warp > 0.0 or is_too_far)
 }
 
 fn Click.is_doubled_by(self, event: PointerEvent) -> Bool {
@@ -61,7 +66,7 @@ fn Click.is_doubled_by(self, event: PointerEvent) -> Bool {
 // A click goes into a district or a room, and up to a frame. One on her own frame goes closer, or
 // steps back.
 fn pick(target: Address) {
-  at = visit.camera.level()
+  at = visit.level_shown
   if at > level.room {
     visit.go_to(target, visit.part_shown)
   } else if target == visit.here {

@@ -217,3 +217,12 @@ test "a step through a doorway keeps to the room however it's taken" {
 
   expect caption(tab)[0] == "Room D"
 }
+
+test "a step in the middle of a long zoom names her room, and a click can't pick a frame yet" {
+  tab = open_museum()
+  land_at_zoom(tab, 6)
+  press_all(tab, "0 left")
+  wait(100ms)
+  click_at(tab, (200.0, 200.0))
+  expect names_level(tab, level.room) and tab.address().ends_with("E5C6G4")
+}

@@ -24,6 +24,9 @@ pub var camera = Camera.framing(@here, level.room, @stage)
 pub var cast = Cast(@here, @favorite.address)
 var flight: Flight? = none
 
+// Whether the latest flight only follows her along one level.
+var is_step = false
+
 // It rises to 1 while the camera is going too fast for the museum to be shown.
 pub var warp = 0.0
 
@@ -49,11 +52,15 @@ pub live is_moving = @flight is not none
 // The level that the camera is at, or is on its way to.
 pub live aimed_level = (@flight?.to else @camera).level()
 
+// The level that the caption names and a click goes by. In a step the camera draws back on its way,
+// but that isn't a zoom.
+pub live level_shown = if @is_step { @aimed_level } else { @camera.level() }
+
 // The frame that's nearest the middle of the stage.
 pub live in_view = @camera.middle.address()
 
 // The level of the places that she can pick among.
-pub live part_shown = level.part_shown(@camera.level())
+pub live part_shown = level.part_shown(@level_shown)
 
 pub live pin = @camera.pixel_of(middle_of(@here, level.frame), @stage)
 pub live is_off_stage = not @stage.has(@pin.0, @pin.1)
@@ -65,6 +72,7 @@ pub fn go_to(address: Address, at: Level, haste: F64 = 1.0) {
 }
 
 fn aim_camera(at: Level, haste: F64) {
+  @is_step = at == @level_shown and not is_far_behind()
   target = Camera.framing(@here, at, @stage)
   @flight = Flight(@camera, target, @stage, haste)
   if Window.matches_media("(prefers-reduced-motion: reduce)") { land() }
@@ -77,6 +85,7 @@ pub fn take_off(address: Address) {
   go_to(address, level.room)
   @flown_from = from
   @is_on_trip = @flight is not none
+  @is_step = false
 }
 
 pub fn skip_flight() {
@@ -94,6 +103,9 @@ pub fn walk(heading: Heading) {
   next = after_arrow(@here, @aimed_level, heading)
     else return toasts.show("That's the museum's outer wall. There are no more pictures.")
   go_to(next, @aimed_level)
+
+  // It's a step even if the camera was still zooming.
+  @is_step = true
 }
 
 // It zooms on the visitor. If she has been left off the stage, she's brought to the middle first.
@@ -115,9 +127,10 @@ fn hurry_to(address: Address, at: Level) { go_to(address, at, haste: haste_for(a
 
 // The camera hurries through more than three levels, whether to zoom or to catch up with her.
 fn haste_for(at: Level) -> F64 {
-  is_far_behind = @pin.0.hypot(@pin.1) > 8.0.powi(3) * @stage.width
-  if is_far_behind or (F64(at) - @camera.zoom).abs() > 3.0 { 4.0 } else { 1.3 }
+  if is_far_behind() or (F64(at) - @camera.zoom).abs() > 3.0 { 4.0 } else { 1.3 }
 }
+
+fn is_far_behind() -> Bool { @pin.0.hypot(@pin.1) > 8.0.powi(3) * @stage.width }
 
 // Puts the camera where a gesture has taken it.
 pub fn steer(steered: Camera) {

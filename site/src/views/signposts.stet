@@ -7,7 +7,7 @@ import ../space/plan
 import ../visit
 
 pub view Caption() {
-  live at = visit.camera.level()
+  live at = visit.level_shown
 
   <div class="caption">
     <h2>{place_name(visit.in_view, @at)}</h2>
