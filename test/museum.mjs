@@ -1,5 +1,5 @@
-// Opens the built site in Chromium, for what a page test can't do, such as turning the wheel
-// anywhere but in the middle of the canvas.
+// Opens the built site in Chromium, for what a page test can't do: turning the wheel anywhere but
+// in the middle of the canvas, and resetting the graphics.
 import { spawn } from "node:child_process";
 import { once } from "node:events";
 import fs from "node:fs";
@@ -58,8 +58,14 @@ function devTools(chromium) {
     }
   });
 
+  // If it has been stopped for taking too long, nothing will answer.
+  chromium.on("exit", () => {
+    for (const answer of waiting.values()) answer({ error: { message: "Chromium has ended." } });
+  });
+
   return (method, params, sessionId) => new Promise((resolve, reject) => {
     waiting.set(++lastId, ({ result, error }) => error ? reject(Error(error.message)) : resolve(result));
+    if (chromium.killed) return reject(Error("Chromium has ended."));
     chromium.stdio[3].write(`${JSON.stringify({ id: lastId, method, params, sessionId })}\0`);
   });
 }
@@ -110,6 +116,12 @@ class Museum {
   async address() {
     await this.press("This picture");
     return this.run(() => document.querySelector(".address").textContent.replaceAll(" ", ""));
+  }
+
+  // It's a key's name, such as "ArrowLeft".
+  async pressKey(key) {
+    for (const type of ["keyDown", "keyUp"]) await this.send("Input.dispatchKeyEvent", { type, key });
+    await this.frames(2);
   }
 
   pointAt(x, y) {

@@ -1,0 +1,61 @@
+#!/usr/bin/env node
+// After the browser resets its graphics, the halls come back by themselves, just as they were.
+import assert from "node:assert/strict";
+import { createHash } from "node:crypto";
+import { test } from "node:test";
+import { withMuseum } from "./museum.mjs";
+
+// With these, Chromium accelerates a canvas as it would with a graphics card.
+const flags = [
+  "--use-gl=angle", "--use-angle=swiftshader", "--enable-gpu", "--enable-gpu-rasterization",
+  "--ignore-gpu-blocklist", "--enable-unsafe-swiftshader", "--disable-gpu-process-crash-limit",
+  "--force-prefers-reduced-motion",
+];
+
+// A digest of the whole window once it's still. Reading the canvas itself would take it off the
+// graphics card.
+async function look(museum) {
+  let [before, now] = [0, 1];
+  while (before !== now) {
+    await museum.frames(5);
+    const { data } = await museum.send("Page.captureScreenshot", { optimizeForSpeed: true });
+    [before, now] = [now, createHash("sha256").update(data).digest("hex")];
+  }
+
+  return now;
+}
+
+async function resetGraphics(museum) {
+  await museum.run(() => {
+    const halls = document.querySelector("#halls");
+    window.restored = new Promise(resolve => halls.addEventListener("contextrestored", () => resolve()));
+  });
+
+  await museum.send("Browser.crashGpuProcess");
+  await museum.run(() => window.restored);
+}
+
+await withMuseum(async museum => {
+  await test("the cat's room comes back with its pictures, and has them after a step", async () => {
+    await museum.open();
+    const atTheCat = await look(museum);
+    await museum.pressKey("ArrowLeft");
+    const afterAStep = await look(museum);
+    assert.notEqual(afterAStep, atTheCat);
+
+    await museum.open();
+    await resetGraphics(museum);
+    assert.equal(await look(museum), atTheCat);
+    await museum.pressKey("ArrowLeft");
+    assert.equal(await look(museum), afterAStep);
+  });
+
+  await test("so do the signs and the green mark, and her directions are unchanged", async () => {
+    await museum.open();
+    for (const button of ["The heart", "Walk me there"]) await museum.press(button);
+    const before = await look(museum);
+    await resetGraphics(museum);
+    assert.equal(await look(museum), before);
+    assert.equal(await museum.run(() => document.querySelector(".count").textContent), "38 lines, 222 presses to go");
+  });
+}, flags);
