@@ -12,8 +12,7 @@ const flags = [
   "--force-prefers-reduced-motion",
 ];
 
-// A digest of the whole window once it's still. Reading the canvas itself would take it off the
-// graphics card.
+// A digest of the whole window once it's still.
 async function look(museum) {
   let [before, now] = [0, 1];
   while (before !== now) {
@@ -25,14 +24,26 @@ async function look(museum) {
   return now;
 }
 
-async function resetGraphics(museum) {
+async function resetGraphics(museum, meanwhile = () => {}) {
   await museum.run(() => {
     const halls = document.querySelector("#halls");
+    window.lost = new Promise(resolve => halls.addEventListener("contextlost", () => resolve()));
     window.restored = new Promise(resolve => halls.addEventListener("contextrestored", () => resolve()));
   });
 
   await museum.send("Browser.crashGpuProcess");
+  await museum.run(() => window.lost);
+  await meanwhile();
   await museum.run(() => window.restored);
+}
+
+async function openAtZoom(museum, zoom) {
+  await museum.open();
+  await museum.run(zoom => {
+    const slider = document.querySelector("[aria-label=Zoom]");
+    slider.value = zoom;
+    slider.dispatchEvent(new Event("input", { bubbles: true }));
+  }, zoom);
 }
 
 await withMuseum(async museum => {
@@ -58,4 +69,17 @@ await withMuseum(async museum => {
     assert.equal(await look(museum), before);
     assert.equal(await museum.run(() => document.querySelector(".count").textContent), "38 lines, 222 presses to go");
   });
+
+  for (const [zoom, when] of [[0, "during"], [3, "after"], [20, "during"], [44, "after"]]) {
+    await test(`at zoom ${zoom}, a step ${when} a reset shows just what it would without one`, async () => {
+      const step = () => museum.pressKey("ArrowLeft");
+      await openAtZoom(museum, zoom);
+      await step();
+      const expected = await look(museum);
+      await museum.pressKey("ArrowRight");
+      if (when === "during") await resetGraphics(museum, step);
+      else await resetGraphics(museum).then(step);
+      assert.equal(await look(museum), expected);
+    });
+  }
 }, flags);
