@@ -70,6 +70,7 @@ These are only tested.
 - That wheeling out and back in never moves her, for drawn addresses, windows, spots and distances (test/wheel.mjs).
 - That a double click or tap moves her just once, at drawn spots and speeds.
 - That the caption and a click keep to her level during a step, at six levels.
+- That after the browser resets its graphics, the halls come back by themselves, with every picture and sign, and nothing else changes (test/graphics_reset.mjs). The graphics card is an emulated one.
 - That the arrow keys walk after a pointer has pressed a tab, the slider or a button.
 - What sets, keeps and drops the destination, that the list, the count and the mark follow the visitor, and that *Next*, N and a click walk a whole line.
 - That the mark is off every square and its name is in sight, for generated windows, zooms and drags.

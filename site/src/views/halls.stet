@@ -21,6 +21,10 @@ var mouse: (F64, F64)? = none
 // What lies over the canvas.
 var covers = List<Rect>()
 
+// When the browser resets its graphics, it gives the canvas back blank, and the painter's sheets
+// too.
+var is_wiped = false
+
 live next_mark = mark_for_first_leg()
 
 live target = if @mouse is some((x, y)) and not visit.is_moving and not is_on_mark(x, y) {
@@ -87,9 +91,16 @@ fn turn_wheel(event: PointerEvent) {
 fn animate(canvas: HTMLCanvasElement) {
   ResizeObserver(_ => measure(canvas)).observe(canvas)
   measure(canvas)
-  var painter = Painter(canvas.get_context("2d") else return)
+  canvas.on_contextrestored(_ => @is_wiped = true)
+  pen = canvas.get_context("2d") else return
+  var painter = Painter(pen)
   var last_frame = await Window.next_frame()
   loop {
+    if @is_wiped {
+      painter = Painter(pen)
+      @is_wiped = false
+    }
+
     // The caption's size changes with its words, as well as with the window.
     if @next_mark is not none { @covers = find_covers(canvas) }
     painter.show(Scene {
