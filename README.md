@@ -31,7 +31,7 @@ It's written in Stet, whose pages are experimental. It has been tried only in Ch
 - **The distance** is from where you stand, or from where you set out while the list is the way you were flown. Otherwise there's none at the destination.
 - **The list is the shortest that keeps these promises:** larger places come first, no line goes over seven places either way, each ends in the destination's own place of its level, and floors have no line. Shortest means the fewest presses, then the fewest lines, then larger places sooner.
 - ***Show the way*** zooms to where the first line is walked: your room for a frame, your wing for a room, and otherwise one level above the place that it names. It never moves you.
-- **The mark** outlines and names the first line's place whenever the camera is at that level, but not in a flight. If the place is out of sight or covered, an arrow at the edge points to it and names it. Neither hides a square of a picture or a sign.
+- **The mark** outlines and names the first line's place whenever that level is showing, but not in a flight. If the place is out of sight or covered, an arrow at the edge points to it and names it. Neither hides a square of a picture or a sign.
 - **Walking a whole line** shows the way for the next, or your room after the last. Walking by the arrow keys never changes the zoom, and no walking adds to Back's history.
 
 ## How it's laid out
@@ -88,7 +88,7 @@ At run time, Stet checks each index, sum and conversion that it hasn't proved sa
 - The pointer can't break off a flight from the desk or a link, but *Skip the flight* lands it, and Escape lands any flight. A long one takes about ten seconds, and shows streaks in place of the districts, which would strobe. A click on the streaks does nothing. If the device asks for reduced motion, the camera jumps.
 - Up close, the visitor strolls along with a drag. Further out she stays where she is, unless you click a place, use the arrow keys, or zoom by the bar or a key while she's out of sight.
 - Wheeling or pinching in to a room or a frame brings her along once she's out of sight. But after the wheel has gone out from a spot of her room, it leaves her where she is however far it comes back in, until the pointer moves or something else moves the view.
-- In a step the camera draws back a little, but the caption keeps to the level that she's walking at, and a click picks the same kind of place as at rest. That goes for an arrow key, a neighbor and a click on a frame. The mark is hidden while the camera is drawn back as far as the next level. If she steps during a long zoom, a click does nothing until the camera is near.
+- In a step the camera draws back, but the caption keeps to the level that she's walking at, and a click picks the same kind of place as at rest. That goes for an arrow key, a neighbor and a click on a frame. If the camera draws back so far that the mark's name has no room, as in a run of steps, the mark is hidden until it returns. If she steps during a long zoom, a click does nothing until the camera is near.
 - A mouse is in the same spot within 8 pixels, and a finger or a pen within 24. A click on the canvas is part of a double one if it's in the same spot as the last that counted, and within half a second of it. So steady clicking still gets her somewhere. Up close, one click on her own frame steps back, and a double one ends up close again.
 - A reload keeps the last flight's start too, so Back still keeps the destination. It doesn't keep the list of the way she was flown. A return doesn't count as the last flight, so Forward after it sets the destination again.
 - Only Back, Forward, a link and *Go to the start* can be a return. Asking the desk for the picture at the last flight's start isn't one, so it sets the destination.

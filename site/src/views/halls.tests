@@ -359,6 +359,21 @@ test "a frame through the doorway has an arrow at the right edge, and a click on
   expect tab.is_visible("Here it is. It has always hung here.") and marked(tab) == ""
 }
 
+test "a frame's mark stays while she steps through a doorway" {
+  tab = at_the_heart()
+  press_all(tab, "down left")
+  tab.set_reduced_motion(false)
+  always(
+    () => marked(tab).contains("Frame A4"),
+    () => {
+      tab.press("right")
+      wait(2s)
+    },
+  )
+
+  expect marked(tab) == "Frame A4"
+}
+
 // She makes a room just outside the heart's wing her destination, and steps back into that wing.
 test "so does a room that's under the caption or the zoom bar, but not one that's beside the bar" {
   (keys, expected) = each(
