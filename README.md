@@ -9,10 +9,6 @@ A web page that hangs all 2²⁵⁶ black-and-white pictures of sixteen by sixte
 
 It's written in Stet, whose pages are experimental. It has been tried only in Chromium, and it needs Node 22.15 or later to build.
 
-## Open questions for the owner
-
-- **Should a picture in another room have a number?** Today it has none, by a neighbor or under the pointer, since the brief says that the guide ranks only the current room. So at the cat, which is in a corner of its room, only two of the four neighbors have one. The only true number for the others is their place in their own room, which he'd have to rank before she's in it.
-
 ## Using it
 
 - **Draw** on the pad, or pick a postcard, and press *Fly me to it* or *Walk me there*. *Take me anywhere* shows what nearly all of the museum is like.
@@ -21,14 +17,14 @@ It's written in Stet, whose pages are experimental. It has been tried only in Ch
 - **A double click or tap** on the canvas leaves you where its first click put you, and on a frame it goes up close. Quick clicks on *Next* or a neighbor each count.
 - **Zoom** with the wheel, a pinch, the zoom bar, or + and -. Wheeling out and back in never moves you while the pointer rests in your room. To go elsewhere, move the pointer there and wheel in. A district's sign shows the squares that all its pictures share, and is gray where they vary.
 - **The guide** pins a rosette on the most orderly picture in your room. *This picture* has the scores and his top five.
-- **His number** for a picture in your room shows before you step to it: by each neighbor in *This picture*, and in the tag under the pointer. It's the one that the picture's label gives, and looking at it never moves you.
+- **His number** for a picture in your room shows before you step to it: by each neighbor in *This picture*, and in the tag under the pointer. It's the one that the picture's label gives, and looking at it never moves you. A picture in another room has no number, since he ranks only the current room.
 - **Share** a picture by its link, since the page's address follows you from frame to frame. Until you first move it's the site's bare address, which opens at the cat but can't be pasted at the desk. Back undoes a flight.
 
 ## Directions
 
 - **The destination** is set by *Walk me there*, which never moves you, and by any flight but a return to the last flight's start. It outlasts a reload in its own tab, and no link carries it. *Forget it* drops it.
 - **The list, the count and the mark belong to where you stand.** The one exception is that during a flight to the destination, and until you next move, the list is the way you were flown, with no count.
-- **The distance** is from where you stand, or from where you set out while the list is the way you were flown. Otherwise there's none at the destination.
+- **The distance** is from where you stand, or from the flight's start while the list is the way you were flown. Otherwise there's none at the destination.
 - **The list is the shortest that keeps these promises:** larger places come first, no line goes over seven places either way, each ends in the destination's own place of its level, and floors have no line. Shortest means the fewest presses, then the fewest lines, then larger places sooner.
 - ***Show the way*** zooms to where the first line is walked: your room for a frame, your wing for a room, and otherwise one level above the place that it names. It never moves you.
 - **The mark** outlines and names the first line's place whenever that level is showing, but not in a flight. If the place is out of sight or covered, an arrow at the edge points to it and names it. Neither hides a square of a picture or a sign.
@@ -66,7 +62,7 @@ These are only tested.
 - That the numbers by the neighbors and under the pointer follow the visitor, and that pointing never moves her. On a phone, a neighbor's number covers no picture.
 - That a pasted address may be in lower case, have spaces or hyphens, or be a whole link.
 - The distances and walking times. A picture is a meter wide.
-- Positions, the camera, the flights, the keys and the pad, and that a drawing is kept.
+- Positions, the camera, the flights, the keys and the pad, and that a tab's latest drawing is kept.
 - That wheeling out and back in never moves her, for drawn addresses, windows, spots and distances (test/wheel.mjs).
 - That a double click or tap moves her just once, at drawn spots and speeds.
 - That the caption and a click keep to her level during a step, at six levels.
@@ -86,18 +82,21 @@ At run time, Stet checks each index, sum and conversion that it hasn't proved sa
 
 - The page opens in the cat's room, and the front desk is always at hand.
 - The pointer can't break off a flight from the desk or a link, but *Skip the flight* lands it, and Escape lands any flight. A long one takes about ten seconds, and shows streaks in place of the districts, which would strobe. A click on the streaks does nothing. If the device asks for reduced motion, the camera jumps.
+- On landing, *Skip the flight* becomes *Show me*. So a click that's just too late for it takes her to the guide's pick, and ends the list of the way she was flown.
+- A flight that's asked for in midair starts from the earlier one's end, though she never saw it. That's what "where you set out" and *Go to the start* then mean.
 - Up close, the visitor strolls along with a drag. Further out she stays where she is, unless you click a place, use the arrow keys, or zoom by the bar or a key while she's out of sight.
 - Wheeling or pinching in to a room or a frame brings her along once she's out of sight. But after the wheel has gone out from a spot of her room, it leaves her where she is however far it comes back in, until the pointer moves or something else moves the view.
 - In a step the camera draws back, but the caption keeps to the level that she's walking at, and a click picks the same kind of place as at rest. That goes for an arrow key, a neighbor and a click on a frame. If the camera draws back so far that the mark's name has no room, as in a run of steps, the mark is hidden until it returns. If she steps during a long zoom, a click does nothing until the camera is near.
 - A mouse is in the same spot within 8 pixels, and a finger or a pen within 24. A click on the canvas is part of a double one if it's in the same spot as the last that counted, and within half a second of it. So steady clicking still gets her somewhere. Up close, one click on her own frame steps back, and a double one ends up close again.
-- A reload keeps the last flight's start too, so Back still keeps the destination. It doesn't keep the list of the way she was flown. A return doesn't count as the last flight, so Forward after it sets the destination again.
+- A reload keeps the last flight's start too, so one Back still keeps the destination. It doesn't keep the list of the way she was flown. A return doesn't count as the last flight, so Forward after it sets the destination again. A second Back, to an earlier flight's start, makes that place the destination.
 - Only Back, Forward, a link and *Go to the start* can be a return. Asking the desk for the picture at the last flight's start isn't one, so it sets the destination.
 - *Fly me to it* sets no destination if she's already there, since there's no flight.
 - A place counts as out of sight or covered when its middle is off the canvas, or under the caption or the zoom bar. The mark's name and its arrow lie in a gap between two rows of pictures or signs, so they're small on a small screen. While a zoom fades one level into the next, they keep off the squares of the level that the caption names.
 - In a narrow window, *Next* and a copy of the first line stay at the foot of the window while *Directions* is open.
-- A screen reader hears a neighbor's number in its button's name, as "Step right, No. 8". A frame's tag slides in from the canvas's side, so that its number isn't cut short. The frame that has the green mark has no tag, so the pointer shows no number there.
+- A screen reader hears a neighbor's number in its button's name, as "Step right, No. 8". A frame's tag slides in from the canvas's side, so that its number isn't cut short. The frame that has the green mark has no tag, so the pointer shows no number there. At the closest zoom, the tags of the row below hers can be off the foot of the canvas.
 - Only folding in half counts as symmetry, so a diagonal or a pinwheel gets no credit for its own kind.
-- One kept drawing is enough. Each tab keeps its own drawing through a reload, and a new tab starts with the one that was changed last. So if two tabs are closed, only that one is kept. Undo doesn't outlast a reload.
+- One kept drawing is enough. Each tab keeps one for a reload, and a new tab starts with the one that was changed last. So if two tabs are closed, only that one is kept. If one tab has visited twice, the visits share its drawing, so after Back to the first, a reload can swap in the second's.
+- Undo doesn't outlast a reload. So a drawing that a postcard has replaced is lost at a reload.
 
 ## The code
 
@@ -111,4 +110,4 @@ The page is all in site/src. The scripts in test/ drive the built site in Chromi
 | views/ | The markup and its styles. |
 | visit, pointing, trips, wayfinding, desk, links, commands | The page's state, and what changes it. |
 
-The page uses Stet's look, icons, tabs, dialog, toasts and shortcuts, and extra/gestures and extra/undo. It leaves extra/zoomable, which is for a picture with edges that's zoomed by a float, where this one grows by 2¹²³ and is drawn afresh at each level. It leaves tooltips too, since what needs naming is inside the canvas.
+The page uses Stet's look, icons, tabs, dialog, toasts and shortcuts, and extra/gestures and extra/undo. It leaves the gestures' own test for a double tap, which allows less than half a second. It leaves extra/zoomable, which is for a picture with edges that's zoomed by a float, where this one grows by 2¹²³ and is drawn afresh at each level. It leaves tooltips too, since what needs naming is inside the canvas.
