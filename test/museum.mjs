@@ -9,7 +9,7 @@ import path from "node:path";
 
 const types = { ".html": "text/html", ".js": "text/javascript", ".svg": "image/svg+xml" };
 
-// Runs `use` with a tab of a new browser, and then clears both away.
+// Runs `use` with a new browser, and then clears it away.
 export async function withMuseum(use, flags = []) {
   const server = http.createServer(serve).listen(0, "127.0.0.1");
   await once(server, "listening");
@@ -26,9 +26,7 @@ export async function withMuseum(use, flags = []) {
   const exit = once(chromium, "exit");
   const send = devTools(chromium);
   try {
-    const { targetId } = await send("Target.createTarget", { url: "about:blank" });
-    const { sessionId } = await send("Target.attachToTarget", { targetId, flatten: true });
-    await use(new Museum(`http://127.0.0.1:${server.address().port}`, send, sessionId));
+    await use(new Museum(`http://127.0.0.1:${server.address().port}`, send));
   } finally {
     send("Browser.close").catch(() => {});
     await exit;
@@ -71,14 +69,25 @@ function devTools(chromium) {
 }
 
 class Museum {
-  constructor(origin, send, sessionId) {
+  constructor(origin, sendToBrowser) {
     this.origin = origin;
-    this.send = (method, params) => send(method, params, sessionId);
+    this.sendToBrowser = sendToBrowser;
   }
 
-  // With no address, it opens at the cat.
+  // Sends a DevTools command to the open tab.
+  send(method, params) {
+    return this.sendToBrowser(method, params, this.sessionId);
+  }
+
+  // It takes a new tab each time. With no address, it opens at the cat.
   async open(address = "", [width, height] = [1280, 800]) {
-    await this.send("Page.navigate", { url: "about:blank" });
+    if (this.targetId) await this.sendToBrowser("Target.closeTarget", { targetId: this.targetId });
+    const { targetId } = await this.sendToBrowser("Target.createTarget", { url: "about:blank" });
+    const { sessionId } = await this.sendToBrowser("Target.attachToTarget", { targetId, flatten: true });
+    Object.assign(this, { targetId, sessionId });
+
+    // Chromium can leave a navigation unanswered if it begins before the last has ended.
+    while (await this.run(() => document.readyState) !== "complete");
     await this.send("Emulation.setDeviceMetricsOverride", { width, height, deviceScaleFactor: 1, mobile: false });
     await this.send("Page.navigate", { url: `${this.origin}/${address && `#${address}`}` });
     while (!await this.run(() => document.querySelector("#halls[width]") !== null));
