@@ -53,7 +53,7 @@ pub fn click(event: PointerEvent, is_on_mark: Bool) {
 
 // She can't see what she'd be picking among the streaks, or in a step that began a long way out.
 fn can_pick() -> Bool {
-  is_too_far = visit.camera.level() > max(visit.level_shown + 1, level.wing)
+  is_too_far = visit.camera.level() > max(visit.level_shown, level.wing) + 1
   not (visit.is_on_trip or visit.warp > 0.0 or is_too_far)
 }
 
