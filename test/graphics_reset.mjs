@@ -1,7 +1,6 @@
 #!/usr/bin/env node
 // After the browser resets its graphics, the halls come back by themselves, just as they were.
 import assert from "node:assert/strict";
-import { createHash } from "node:crypto";
 import { test } from "node:test";
 import { withMuseum } from "./museum.mjs";
 
@@ -12,16 +11,35 @@ const flags = [
   "--force-prefers-reduced-motion",
 ];
 
-// A digest of the whole window once it's still.
+// A PNG of the whole window once it's still, in base64.
 async function look(museum) {
   let [before, now] = [0, 1];
   while (before !== now) {
     await museum.frames(5);
     const { data } = await museum.send("Page.captureScreenshot", { optimizeForSpeed: true });
-    [before, now] = [now, createHash("sha256").update(data).digest("hex")];
+    [before, now] = [now, data];
   }
 
   return now;
+}
+
+// How many of two looks' color values differ by more than rounding. A new graphics process
+// sometimes rounds the smoothed edge of a shape the other way.
+function differences(museum, ...looks) {
+  return museum.run(async looks => {
+    const [first, second] = await Promise.all(looks.map(async png => {
+      const image = await createImageBitmap(new Blob([Uint8Array.from(atob(png), it => it.charCodeAt(0))]));
+      const pen = new OffscreenCanvas(image.width, image.height).getContext("2d", { willReadFrequently: true });
+      pen.drawImage(image, 0, 0);
+      return pen.getImageData(0, 0, image.width, image.height).data;
+    }));
+
+    return first.filter((value, i) => Math.abs(value - second[i]) > 2).length;
+  }, looks);
+}
+
+async function expectToSee(museum, expected) {
+  assert.equal(await differences(museum, await look(museum), expected), 0);
 }
 
 async function resetGraphics(museum, meanwhile = () => {}) {
@@ -52,13 +70,13 @@ await withMuseum(async museum => {
     const atTheCat = await look(museum);
     await museum.pressKey("ArrowLeft");
     const afterAStep = await look(museum);
-    assert.notEqual(afterAStep, atTheCat);
+    assert.notEqual(await differences(museum, afterAStep, atTheCat), 0);
 
     await museum.open();
     await resetGraphics(museum);
-    assert.equal(await look(museum), atTheCat);
+    await expectToSee(museum, atTheCat);
     await museum.pressKey("ArrowLeft");
-    assert.equal(await look(museum), afterAStep);
+    await expectToSee(museum, afterAStep);
   });
 
   await test("so do the signs and the green mark, and her directions are unchanged", async () => {
@@ -66,7 +84,7 @@ await withMuseum(async museum => {
     for (const button of ["The heart", "Walk me there"]) await museum.press(button);
     const before = await look(museum);
     await resetGraphics(museum);
-    assert.equal(await look(museum), before);
+    await expectToSee(museum, before);
     assert.equal(await museum.run(() => document.querySelector(".count").textContent), "38 lines, 222 presses to go");
   });
 
@@ -79,7 +97,7 @@ await withMuseum(async museum => {
       await museum.pressKey("ArrowRight");
       if (when === "during") await resetGraphics(museum, step);
       else await resetGraphics(museum).then(step);
-      assert.equal(await look(museum), expected);
+      await expectToSee(museum, expected);
     });
   }
 }, flags);
