@@ -226,3 +226,47 @@ test "a step in the middle of a long zoom names her room, and a click can't pick
   click_at(tab, (200.0, 200.0))
   expect names_level(tab, level.room) and tab.address().ends_with("E5C6G4")
 }
+
+test "up close, a click on her own frame steps back, and a double click ends up close again" {
+  tab = open_still_museum()
+  always(
+    () => tab.address() == "/",
+    () => {
+      tab.press("+")
+      expect caption(tab)[0] == "Frame H4"
+      click_at(tab, (468.0, 370.0))
+      expect caption(tab)[0] == "Room C"
+      wait(1s)
+      tab.press("+")
+      click_at(tab, (468.0, 370.0))
+      wait(200ms)
+      click_at(tab, (468.0, 370.0))
+      expect caption(tab)[0] == "Frame H4"
+    },
+  )
+}
+
+test "a second click that's 6 pixels off is part of a double one, and one that's 12 off counts" {
+  (x, shown) = each((406.0, "Gulf D5"), (412.0, "Cloud D5"))
+  tab = open_still_museum()
+  tab.type("Zoom", "20")
+  expect caption(tab)[0] == "Constellation C3"
+  click_at(tab, (400.0, 300.0))
+  wait(200ms)
+  click_at(tab, (x, 300.0))
+  expect caption(tab)[0] == shown
+}
+
+test "the wheel goes faster among the districts, and shows the whole museum after 106 notches" {
+  set_time_limit(120s)
+  tab = open_still_museum()
+  var first_seen = Map<Text, Int>()
+  for notch in 1..=106 {
+    tab.scroll_by(css("#halls"), 0.0, 100.0)
+    _ = first_seen.get_or_insert(caption(tab)[0], notch)
+  }
+
+  names = ["Floor 6", "Wing E5", "Quarter C3", "City D4", "County C3", "The whole museum"]
+  expect names.filter_map(name => first_seen.get(name)) == [2, 6, 9, 16, 18, 106]
+  expect tab.address() == "/"
+}

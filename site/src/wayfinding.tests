@@ -1,6 +1,6 @@
 import test_tabs { BrowserTab, css, wait }
 import ./helpers {
-  at_the_heart, canvas_of, caption, outlined_frames, lines, on_the_way_to_the_heart,
+  at_the_heart, canvas_of, caption, outlined_frames, lines, on_the_way_to_the_heart, open_museum,
   open_still_museum, press_all, printed, to_go,
 }
 import ./rules/postcards { Postcard }
@@ -279,4 +279,62 @@ test "asking the desk for the picture at the flight's start sets the destination
   tab.click("Fly me to it")
   tab.press("left")
   expect lines(tab) == ["1 right to Frame H4"]
+}
+
+fn news(tab: BrowserTab) -> Text { tab.texts(css(".news")).join("") }
+
+test "the directions say whether she's on the way, has wandered off or is back at the start" {
+  tab = on_the_way_to_the_heart()
+  expect news(tab) == "This is the way. Fly me there"
+  tab.click("Fly me there")
+  tab.press("left")
+  expect news(tab) == "You've wandered off. Take me back"
+  tab.click("Go to the start")
+  expect news(tab) == "You set out from here. Fly me there"
+  expect to_go(tab) == "38 lines, 222 presses to go"
+}
+
+test "Forward after a return sets a forgotten destination again, and lists the way she was flown" {
+  tab = at_the_heart()
+  tab.back()
+  tab.click("Forget it")
+  expect has_no_directions(tab)
+  tab.forward()
+  expect news(tab) == arrived and lines(tab).size == 38 and to_go(tab) == ""
+  expect tab.is_visible(
+    "It's 17 quintillion light-years from where you set out, or 3.6 octillion years on foot."
+  )
+}
+
+test "a flight that's asked for in midair sets out from the earlier one's end" {
+  tab = open_museum()
+  tab.click("The heart")
+  tab.click("Fly me to it")
+  wait(1s)
+  for button in ["Front desk", "The boat", "Fly me to it"] { tab.click(button) }
+  tab.press("escape")
+  expect lines(tab).size == 40 and lines(tab)[0] == "2 down to Annex F4"
+  tab.click("Go to the start")
+  tab.press("escape")
+  expect to_go(tab) == "40 lines, 197 presses to go"
+  tab.click("This picture")
+  expect printed(tab, ".framed") == Postcard.heart.picture()
+}
+
+test "Fly me to it sets no destination if she's already there, and leaves the desk open" {
+  tab = open_still_museum()
+  tab.click("The cat")
+  tab.click("Fly me to it")
+  expect tab.texts(css("[aria-selected=true]")) == ["Front desk"]
+  tab.click("Directions")
+  expect has_no_directions(tab)
+}
+
+test "a reload keeps the last flight's start, but not that she has wandered off from its end" {
+  tab = at_the_heart()
+  tab.press("left")
+  tab.reload()
+  tab.click("Directions")
+  expect news(tab) == "This is the way. Fly me there" and lines(tab) == ["1 right to Frame A4"]
+  expect tab.is_visible("Go to the start")
 }
