@@ -44,7 +44,7 @@ pub fn run(request: Request) {
     :zoom(by) => visit.zoom_to(visit.aimed_level + by)
     :see_room => visit.return_to_room()
     :see_favorite => visit.see_favorite()
-    :skip => visit.skip_flight()
+    :skip => visit.skip_move()
     :undo => at_desk(() => desk.undo_change())
     :redo => at_desk(() => desk.redo_change())
   }

@@ -20,7 +20,7 @@ pub fn note_stroll(address: Address) {
   if linked_address() != some(address) { router.replace("#{notation.write(address)}") }
 }
 
-pub fn note_trip(address: Address) {
+pub fn note_flight(address: Address) {
   if linked_address() != some(address) { router.step("#{notation.write(address)}") }
 }
 

@@ -54,7 +54,7 @@ pub fn click(event: PointerEvent, is_on_mark: Bool) {
 // She can't see what she'd be picking among the streaks, or in a step that began a long way out.
 fn can_pick() -> Bool {
   is_too_far = visit.camera.level() > max(visit.level_shown, level.wing) + 1
-  not (visit.is_on_trip or visit.warp > 0.0 or is_too_far)
+  not (visit.is_flying or visit.warp > 0.0 or is_too_far)
 }
 
 fn Click.is_doubled_by(self, event: PointerEvent) -> Bool {
@@ -78,14 +78,14 @@ fn pick(target: Address) {
 
 // Follows a drag or a pinch.
 pub fn follow(motion: Motion) {
-  if visit.is_on_trip { return }
+  if visit.is_flying { return }
   grip = grip_at(motion.x - motion.dx, motion.y - motion.dy)
   pull(grip, motion)
   bring_visitor_along(motion, grip.point)
 }
 
 pub fn follow_wheel(motion: Motion) {
-  if visit.is_on_trip { return }
+  if visit.is_flying { return }
   hover(motion.x, motion.y)
   var turns = spin_in_her_room()
     else Spin { x: motion.x, y: motion.y, grip: grip_at(motion.x, motion.y), camera: visit.camera }

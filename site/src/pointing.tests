@@ -9,7 +9,7 @@ import ./rules/hanging { address_of }
 import ./rules/level { Level }
 import ./rules/postcards { Postcard }
 import ./space/camera { Camera }
-import ./space/flight { Flight }
+import ./space/glide { Glide }
 import ./space/point { middle_of }
 import ./space/stage { Stage }
 
@@ -143,7 +143,7 @@ test "a click just after a doorway goes to the frame that's shown under it" {
   frame = cat
     .with_spot(level.room, Spot { column: 3, row: 0 })
     .with_spot(level.frame, Spot { column: 3, row: 1 })
-  var step = Flight(
+  var step = Glide(
     Camera.framing(cat, level.room, stage),
     Camera.framing(frame, level.room, stage),
     stage,

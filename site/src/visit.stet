@@ -7,7 +7,7 @@ import ./rules/guide
 import ./rules/level { Level }
 import ./space/camera { Camera }
 import ./space/cast { Cast }
-import ./space/flight { Flight }
+import ./space/glide { Glide }
 import ./space/point { middle_of }
 import ./space/stage { Stage }
 
@@ -22,35 +22,35 @@ pub live favorite = @ranking[0]
 pub var stage = Stage {}
 pub var camera = Camera.framing(@here, level.room, @stage)
 pub var cast = Cast(@here, @favorite.address)
-var flight: Flight? = none
+var glide: Glide? = none
 
-// Whether the latest flight only follows her along one level.
+// Whether the latest glide only follows her along one level.
 var is_step = false
 
 // It rises to 1 while the camera is going too fast for the museum to be shown.
 pub var warp = 0.0
 
-// A trip is a flight that she's taken on. The pointer can't break it off halfway, in the middle of
+// A flight takes her to a picture. The pointer can't break it off halfway, in the middle of
 // nowhere.
-pub var is_on_trip = false
+pub var is_flying = false
 
-// Where the trip that brought her here began. It's none once she has moved.
+// Where the flight that brought her here began. It's none once she has moved.
 pub var flown_from: Address? = none
 
 // The figures and the marks on the canvas are never left behind in another room.
 tested claim @cast.here == @here and @cast.favorite == @favorite.address
 
-// How far down a flight has come, on the way to its end.
-pub live lowest_level_reached = if @flight is some(flight) and not flight.is_descending() {
+// How far down a glide has come, on the way to its end.
+pub live lowest_level_reached = if @glide is some(glide) and not glide.is_descending() {
   level.museum
 } else {
   @camera.level()
 }
 
-pub live is_moving = @flight is not none
+pub live is_moving = @glide is not none
 
 // The level that the camera is at, or is on its way to.
-pub live aimed_level = (@flight?.to else @camera).level()
+pub live aimed_level = (@glide?.to else @camera).level()
 
 // The level that the caption names and a click goes by. In a step the camera draws back on its way,
 // but that isn't a zoom.
@@ -66,7 +66,7 @@ pub live pin = @camera.pixel_of(middle_of(@here, level.frame), @stage)
 pub live is_off_stage = not @stage.has(@pin.0, @pin.1)
 
 pub fn go_to(address: Address, at: Level, haste: F64 = 1.0) {
-  if @is_on_trip { land() }
+  if @is_flying { land() }
   stand_at(address)
   aim_camera(at, haste)
 }
@@ -74,21 +74,21 @@ pub fn go_to(address: Address, at: Level, haste: F64 = 1.0) {
 fn aim_camera(at: Level, haste: F64) {
   @is_step = at == @level_shown and not is_far_behind()
   target = Camera.framing(@here, at, @stage)
-  @flight = Flight(@camera, target, @stage, haste)
+  @glide = Glide(@camera, target, @stage, haste)
   if Window.matches_media("(prefers-reduced-motion: reduce)") { land() }
 }
 
 pub fn take_off(address: Address) {
   // A change of mind in midair sets off from where the camera is.
-  @is_on_trip = false
+  @is_flying = false
   from = @here
   go_to(address, level.room)
   @flown_from = from
-  @is_on_trip = @flight is not none
+  @is_flying = @glide is not none
   @is_step = false
 }
 
-pub fn skip_flight() {
+pub fn skip_move() {
   if @is_moving { land() }
 }
 
@@ -111,7 +111,7 @@ pub fn walk(heading: Heading) {
 // It zooms on the visitor. If she has been left off the stage, she's brought to the middle first.
 pub fn zoom_to(at: Int) {
   target = Level.of(at) else return
-  is_left_behind = @flight is none and @is_off_stage
+  is_left_behind = @glide is none and @is_off_stage
   hurry_to(if is_left_behind { @here.moved_into(@part_shown, @in_view) } else { @here }, target)
 }
 
@@ -119,7 +119,7 @@ pub fn return_to_room() { show_her_place(level.room) }
 
 // Only the camera moves, wherever it has been left.
 pub fn show_her_place(at: Level) {
-  if @is_on_trip { land() }
+  if @is_flying { land() }
   aim_camera(at, haste_for(at))
 }
 
@@ -134,7 +134,7 @@ fn is_far_behind() -> Bool { @pin.0.hypot(@pin.1) > 8.0.powi(3) * @stage.width }
 
 // Puts the camera where a gesture has taken it.
 pub fn steer(steered: Camera) {
-  @flight = none
+  @glide = none
   @camera = steered
 }
 
@@ -143,22 +143,22 @@ pub fn look_at(address: Address) { hurry_to(address, min(@aimed_level, level.roo
 
 pub fn see_favorite() { look_at(@favorite.address) }
 
-// The stage may have changed size since the flight began, so this frames its end afresh.
+// The stage may have changed size since the glide began, so this frames its end afresh.
 fn land() {
   @camera = Camera.framing(@here, @aimed_level, @stage)
-  @flight = none
-  @is_on_trip = false
+  @glide = none
+  @is_flying = false
 }
 
 pub fn advance(seconds: F64) {
   if @cast.is_moving() { @cast.advance(seconds) }
-  is_fast = @flight is some(flight) and flight.is_a_blur()
+  is_fast = @glide is some(glide) and glide.is_a_blur()
   @warp = (@warp + (if is_fast { seconds } else { -seconds }) / warp_fade_seconds).clamp(0.0, 1.0)
-  var moving = @flight else return
+  var moving = @glide else return
   moving.advance(seconds)
   if moving.is_over() { return land() }
   @camera = moving.camera()
-  @flight = moving
+  @glide = moving
 }
 
 pub fn resize(width: F64, height: F64) {

@@ -21,14 +21,14 @@ import ./warp { paint_warp }
 
 // Everything that the picture depends on, so it needs painting only when this changes. `target` is
 // what the pointer is over, and `target_number` is the guide's for the picture there. `warp` is how
-// far a fast flight has hidden the museum, from 0 to 1.
+// far a fast glide has hidden the museum, from 0 to 1.
 pub data Scene {
   camera: Camera,
   cast: Cast,
   target: Address?,
   target_number: Int?,
   mark: Mark?,
-  is_on_trip: Bool,
+  is_flying: Bool,
   warp: F64,
   stage: Stage,
   pixel_ratio: F64,
@@ -186,5 +186,5 @@ fn paint_tags(pen: Pen, scene: Scene) {
   (x, y) = scene.camera.pixel_of(middle_of(scene.cast.here, level.frame), scene.stage)
   if scene.camera.zoom < 1.8 or not scene.stage.has(x, y) { return }
   paint_outline(pen, coral, scene.camera.rect_of(scene.cast.here, part, scene.stage))
-  paint_pin(pen, if scene.is_on_trip { "We're going here" } else { "You are here" }, x, y)
+  paint_pin(pen, if scene.is_flying { "We're going here" } else { "You are here" }, x, y)
 }

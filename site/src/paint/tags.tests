@@ -37,7 +37,7 @@ test "the tag outlines and names the target, at the size of place that can be pi
     target,
     target_number: none,
     mark: none,
-    is_on_trip: false,
+    is_flying: false,
     warp: 0.0,
     stage: Stage {},
     pixel_ratio: 1.0,
@@ -66,7 +66,7 @@ test "a frame's tag has the guide's number after its name, and a room's has none
     target,
     target_number: place_of(ranking(here), target),
     mark: none,
-    is_on_trip: false,
+    is_flying: false,
     warp: 0.0,
     stage: Stage {},
     pixel_ratio: 1.0,

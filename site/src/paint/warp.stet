@@ -1,6 +1,6 @@
 // What's shown while the camera passes levels too fast to watch. The districts themselves would
 // strobe, so there are streaks, and the sign of the district that the camera is in. On the way
-// down, that settles square by square into the picture at the end of the flight. It's in pixels.
+// down, that settles square by square into the picture at the end of the glide. It's in pixels.
 import browser
 import math { tau }
 import ../rules/hanging { is_settled, picture_at }

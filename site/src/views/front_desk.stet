@@ -1,6 +1,7 @@
 // The front desk, where a visitor draws a picture and asks where it is.
 import icons { Icon }
 import ../desk
+import ../flights
 import ../rules/amounts
 import ../rules/hanging { address_of }
 import ../rules/notation
@@ -8,7 +9,6 @@ import ../rules/picture { Picture }
 import ../rules/postcards { Postcard }
 import ../rules/sketch { inverted }
 import ../space/point { meters_between }
-import ../trips
 import ../visit
 import ../wayfinding
 import ./pad { Pad }
@@ -45,7 +45,7 @@ pub view FrontDesk() {
     <Tool label="Clear" icon={icons.eraser} on.click={desk.replace_with(Picture {})}/>
   </div>
   <div class="ways">
-    <button class="primary" on.click={trips.fly_to(@address)}>
+    <button class="primary" on.click={flights.fly_to(@address)}>
       <Icon name={icons.send}/>"Fly me to it"
     </button>
     <button on.click={wayfinding.ask_the_way(@address)}>
@@ -54,7 +54,7 @@ pub view FrontDesk() {
   </div>
   <p class="hint whereabouts">
     if @address == visit.here {
-      if visit.is_on_trip { "You're on your way to it." } else { "You're standing in front of it." }
+      if visit.is_flying { "You're on your way to it." } else { "You're standing in front of it." }
     } else {
       "It hangs {amounts.distance(meters_between(visit.here, @address))} from you."
     }
@@ -71,7 +71,7 @@ pub view FrontDesk() {
       </button>
     }
   </div>
-  <button on.click={trips.fly_anywhere()}><Icon name={icons.dices}/>"Take me anywhere"</button>
+  <button on.click={flights.fly_anywhere()}><Icon name={icons.dices}/>"Take me anywhere"</button>
   <AddressForm/>
 }
 
@@ -87,7 +87,7 @@ view AddressForm() {
     }
 
     @typed = ""
-    trips.fly_to(address)
+    flights.fly_to(address)
   }
 
   <form on.submit={look_up()}>

@@ -10,14 +10,14 @@ pub view GuideBar() {
     <Icon name={icons.award}/>
     <p role="status">
       <strong>"The guide: "</strong>
-      if visit.is_on_trip {
+      if visit.is_flying {
         "“Hold on to your hat.”"
       } else {
         {remark(visit.ranking, visit.here == visit.favorite.address)}
       }
     </p>
-    if visit.is_on_trip {
-      <button on.click={visit.skip_flight()}>"Skip the flight"</button>
+    if visit.is_flying {
+      <button on.click={visit.skip_move()}>"Skip the flight"</button>
     } else {
       <button on.click={visit.see_favorite()}>"Show me"</button>
     }

@@ -64,7 +64,7 @@ fn mark_for_first_leg() -> Mark? {
   // A run of steps can draw the camera back until there's no gap for the name.
   has_gaps = visit.camera.level() == leg.zoom()
     or (leg.at == level.frame and visit.stage.scale(visit.camera.zoom) >= 1.0)
-  if visit.is_on_trip or not is_shown or not has_gaps { return none }
+  if visit.is_flying or not is_shown or not has_gaps { return none }
   Mark(to, leg.at, leg.stop_name(to), Surroundings {
     camera: visit.camera,
     stage: visit.stage,
@@ -113,7 +113,7 @@ fn animate(canvas: HTMLCanvasElement) {
       target: @target,
       target_number: @target_number,
       mark: @next_mark,
-      is_on_trip: visit.is_on_trip,
+      is_flying: visit.is_flying,
       warp: visit.warp,
       stage: visit.stage,
       pixel_ratio: window.device_pixel_ratio,

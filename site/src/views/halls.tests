@@ -217,7 +217,7 @@ test "a click among the streaks, on the way back to her room, doesn't take her e
   expect tab.address() == "/" and caption(tab)[0] == "Room C"
 }
 
-test "Escape skips that flight too" {
+test "Escape skips a long zoom back to her room" {
   tab = open_museum()
   tab.type("Zoom", "44")
   wait(4s)
@@ -226,20 +226,20 @@ test "Escape skips that flight too" {
   expect caption(tab)[0] == "Room C"
 }
 
-table LongFlight | first_zoom: Str | end: Str {
-  to_her_room    | "44"            | "Room C"
-  to_his_pick    | "44"            | "Room C"
-  zooming_in     | "44"            | "Frame H4"
-  zooming_out    | "1"             | "The whole museum"
-  to_a_drawing   | "1"             | "Room B"
+table LongMove | first_zoom: Str | end: Str {
+  to_her_room  | "44"            | "Room C"
+  to_his_pick  | "44"            | "Room C"
+  zooming_in   | "44"            | "Frame H4"
+  zooming_out  | "1"             | "The whole museum"
+  to_a_drawing | "1"             | "Room B"
 }
 
-test "however a long flight began, a click leaves it on course, and Escape lands it" {
-  flight = each(LongFlight.all)
+test "however a long move began, a click leaves it on course, and Escape lands it" {
+  move = each(LongMove.all)
   tab = open_museum()
-  tab.type("Zoom", flight.first_zoom)
+  tab.type("Zoom", move.first_zoom)
   wait(4s)
-  match flight {
+  match move {
     :to_her_room => tab.press("0")
     :to_his_pick => tab.click("Show me")
     :zooming_in => tab.type("Zoom", "0")
@@ -255,9 +255,9 @@ test "however a long flight began, a click leaves it on course, and Escape lands
   tab.point_at(css("#halls"), 200.0, 200.0)
   tab.pointer_down()
   tab.pointer_up()
-  expect tab.address() == destination and caption(tab)[0] != flight.end
+  expect tab.address() == destination and caption(tab)[0] != move.end
   tab.press("escape")
-  expect tab.address() == destination and caption(tab)[0] == flight.end
+  expect tab.address() == destination and caption(tab)[0] == move.end
 }
 
 // The name that the mark is painted with, or a sentence about it if there's an arrow.

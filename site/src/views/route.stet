@@ -1,10 +1,10 @@
 // The directions to the destination.
+import ../flights
 import ../rules/address { Address }
 import ../rules/amounts
 import ../rules/directions { Leg, legs, presses }
 import ../rules/hanging { picture_at }
 import ../space/point { meters_between }
-import ../trips
 import ../visit
 import ../wayfinding
 import ./print { Print }
@@ -32,20 +32,20 @@ view Summary(to: Address) {
     <div class="framed"><Print picture={picture_at(to)}/></div>
     <div role="status">
       <p class="news">
-        if visit.is_on_trip {
+        if visit.is_flying {
           if visit.here == to { "On our way…" } else { "Going back to where you set out…" }
         } else if visit.here == to {
           "Here it is. It has always hung here."
-        } else if trips.last_stop == some(to) {
+        } else if flights.last_stop == some(to) {
           "You've wandered off. "
-          <button class="link" on.click={trips.fly_to(to)}>"Take me back"</button>
+          <button class="link" on.click={flights.fly_to(to)}>"Take me back"</button>
         } else {
-          if trips.start == some(visit.here) {
+          if flights.start == some(visit.here) {
             "You set out from here. "
           } else {
             "This is the way. "
           }
-          <button class="link" on.click={trips.fly_to(to)}>"Fly me there"</button>
+          <button class="link" on.click={flights.fly_to(to)}>"Fly me there"</button>
         }
       </p>
       if visit.here != to { <p class="count">{count_of(wayfinding.legs_to_go)}</p> }
@@ -93,9 +93,9 @@ view Length(to: Address) {
         "It's {amounts.distance(meters)} from {origin}, or {amounts.walking_time(meters)} on foot."
       </span>
     }
-    if trips.start is some(start) and start != visit.here {
+    if flights.start is some(start) and start != visit.here {
       " "
-      <button class="link" on.click={trips.return_to_start()}>"Go to the start"</button>
+      <button class="link" on.click={flights.return_to_start()}>"Go to the start"</button>
     }
   </p>
 }
@@ -118,5 +118,5 @@ view Lines(to: Address) {
 
 // The legs light up as the flight comes down past their levels.
 fn is_ahead(leg: Leg, to: Address) -> Bool {
-  visit.is_on_trip and visit.here == to and leg.at < visit.lowest_level_reached
+  visit.is_flying and visit.here == to and leg.at < visit.lowest_level_reached
 }

@@ -35,9 +35,9 @@ fn likeness_in(at: Level) -> Text {
 }
 
 pub view ZoomBar() {
-  live at = if visit.is_on_trip { visit.camera.level() } else { visit.aimed_level }
+  live at = if visit.is_flying { visit.camera.level() } else { visit.aimed_level }
 
-  <div class="zoom-bar" inert={visit.is_on_trip}>
+  <div class="zoom-bar" inert={visit.is_flying}>
     <button
       class="ghost icon"
       aria-label="Zoom in"

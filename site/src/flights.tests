@@ -168,7 +168,7 @@ test "on the way back the directions are all lit, and from their start she can f
   expect picture_in_front(tab) == Postcard.heart.picture()
 }
 
-// Here Back has made the latest trip, so another Back wouldn't undo it.
+// Here Back has made the latest flight, so another Back wouldn't undo it.
 test "a button goes to the start of the directions, even where Back wouldn't" {
   tab = open_museum()
   tab.set_reduced_motion(true)

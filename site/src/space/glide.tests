@@ -9,12 +9,12 @@ import ./stage { Stage }
 // The camera at each of sixty frames a second, from the first to the last.
 fn film(from: Address, from_level: Level, to: Address, to_level: Level) -> List<Camera> {
   start = Camera.framing(from, from_level, Stage {})
-  var flight = Flight(start, Camera.framing(to, to_level, Stage {}), Stage {}, 1.0)
+  var glide = Glide(start, Camera.framing(to, to_level, Stage {}), Stage {}, 1.0)
   var frames: List<Camera> = [start]
-  while not flight.is_over() {
+  while not glide.is_over() {
     expect frames.size < 15 * 60
-    flight.advance(1.0 / 60.0)
-    frames.push(flight.camera())
+    glide.advance(1.0 / 60.0)
+    frames.push(glide.camera())
   }
 
   frames
@@ -32,7 +32,7 @@ fn is_smooth(frames: [Camera]) -> Bool {
   true
 }
 
-test "a flight between far corners shows the whole museum, and lands exactly" {
+test "a glide between far corners shows the whole museum, and lands exactly" {
   last = Count { bits: [true; bit_count] }
   far_corner = Address { across: last, up: last }
   frames = film(Address {}, level.room, far_corner, level.room)
@@ -47,11 +47,11 @@ test "a move to the next room takes under a second, and doesn't zoom out" {
   expect frames.size < 60 and frames.all(camera => camera.zoom < 2.0)
 }
 
-test "a flight to where the camera is has nothing to do" {
+test "a glide to where the camera is has nothing to do" {
   expect film(Address {}, level.room, Address {}, level.room).size <= 2
 }
 
-test "every flight is smooth" (from: Address, from_level: Level, to: Address, to_level: Level) {
+test "every glide is smooth" (from: Address, from_level: Level, to: Address, to_level: Level) {
   expect is_smooth(film(from, from_level, to, to_level))
 }
 

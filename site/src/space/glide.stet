@@ -6,7 +6,7 @@
 import ./camera { Camera }
 import ./stage { Stage }
 
-pub type Flight {
+pub type Glide {
   from: Camera,
   pub readonly to: Camera,
   stage: Stage,
@@ -17,7 +17,7 @@ pub type Flight {
 }
 
 // With a `haste` of 2 it takes half as long.
-pub fn Flight.new(from: Camera, to: Camera, stage: Stage, haste: F64) -> Flight {
+pub fn Glide.new(from: Camera, to: Camera, stage: Stage, haste: F64) -> Glide {
   (first, last) = (height_of(from, stage), height_of(to, stage))
   (across, up) = from.middle.way_to(to.middle)
 
@@ -25,7 +25,7 @@ pub fn Flight.new(from: Camera, to: Camera, stage: Stage, haste: F64) -> Flight 
   distance = max(across.hypot(up), min(first, last) / 1.0e6)
   center = (distance * distance + last * last - first * first) / (2.0 * distance)
   start = (-center / first).asinh()
-  Flight {
+  Glide {
     from,
     to,
     stage,
@@ -36,20 +36,20 @@ pub fn Flight.new(from: Camera, to: Camera, stage: Stage, haste: F64) -> Flight 
   }
 }
 
-// At the top of a long flight, both of its ends are on the stage.
+// At the top of a long glide, both of its ends are on the stage.
 fn height_in_pixels(stage: Stage) -> F64 { stage.short_side() / 2.6 }
 
 fn height_of(camera: Camera, stage: Stage) -> F64 {
   height_in_pixels(stage) / stage.scale(camera.zoom)
 }
 
-pub fn Flight.is_over(self) -> Bool { @progress >= @end }
+pub fn Glide.is_over(self) -> Bool { @progress >= @end }
 
-pub fn Flight.is_descending(self) -> Bool { @progress > 0.0 }
+pub fn Glide.is_descending(self) -> Bool { @progress > 0.0 }
 
 // The position is worked out from the nearer end, since a float can't span the whole way and still
 // land on the right frame.
-pub fn Flight.camera(self) -> Camera {
+pub fn Glide.camera(self) -> Camera {
   if @is_over() { return @to }
   (base, other, base_progress) = if @is_descending() {
     (@to, @from, @end)
@@ -69,7 +69,7 @@ pub fn Flight.camera(self) -> Camera {
 }
 
 // In progress a second. It's slow at each end and at the top, where there's something to see.
-fn Flight.speed(self) -> F64 {
+fn Glide.speed(self) -> F64 {
   from_an_end = max(min(@progress - @start, @end - @progress), 0.0)
   from_a_sight = min(from_an_end, @progress.abs())
   stroll = min(0.3 + 6.0 * from_an_end.sqrt(), 3.0)
@@ -77,9 +77,9 @@ fn Flight.speed(self) -> F64 {
 }
 
 // Whether it's passing more than about two and a half levels a second.
-pub fn Flight.is_a_blur(self) -> Bool { @speed() > 5.0 }
+pub fn Glide.is_a_blur(self) -> Bool { @speed() > 5.0 }
 
-pub fn Flight.advance(edit self, seconds: F64) {
+pub fn Glide.advance(edit self, seconds: F64) {
   // Short steps keep a slow screen from jumping over the slow parts.
   steps = (seconds / 0.005).ceil()
   for _ in 0..steps.to_int_clamped() {

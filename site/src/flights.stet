@@ -40,7 +40,7 @@ fn set_off(address: Address) {
   @last_stop = address
   panel.show(:directions)
   panel.show_halls()
-  links.note_trip(address)
+  links.note_flight(address)
   visit.take_off(address)
 }
 
