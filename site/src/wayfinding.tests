@@ -116,14 +116,14 @@ test "Show the way brings the camera back to her, however far it has been dragge
   (keys, shown) = each(("down", "Room A"), ("- down", "Wing A8"), ("- - - down", "Quarter A8"))
   tab = at_the_heart()
   press_all(tab, keys)
-  place = tab.address()
+  address = tab.address()
   tab.type("Zoom", "6")
   tab.point_at(css("#halls"), 900.0, 300.0)
   tab.pointer_down()
   tab.point_at(css("#halls"), 20.0, 300.0)
   tab.pointer_up()
   tab.click("Show the way")
-  expect tab.address() == place and caption(tab)[0] == shown
+  expect tab.address() == address and caption(tab)[0] == shown
 }
 
 test "Walk me there leaves the flight's start and Back's history alone" {

@@ -4,7 +4,7 @@ import ../helpers {
   press_all,
 }
 import ../rules/address { Address, Spot }
-import ../rules/guide { place_of, ranking }
+import ../rules/guide { number_at, ranking }
 import ../rules/hanging { address_of }
 import ../rules/level
 import ../rules/postcards { Postcard }
@@ -64,7 +64,7 @@ test "a frame's tag has the guide's number after its name, and a room's has none
     camera: Camera.framing(here, shown, Stage {}),
     cast: Cast(here, here),
     target,
-    target_number: place_of(ranking(here), target),
+    target_number: number_at(ranking(here), target),
     mark: none,
     is_flying: false,
     warp: 0.0,

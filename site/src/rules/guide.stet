@@ -40,7 +40,7 @@ pub fn ranking(here: Address) -> List<Exhibit> {
   claim every later in 0..result.size {
     every earlier in 0..later {
       if result[earlier].order.score() == result[later].order.score() {
-        number_of(result[earlier].address) < number_of(result[later].address)
+        reading_index(result[earlier].address) < reading_index(result[later].address)
       }
     }
   }
@@ -49,7 +49,7 @@ pub fn ranking(here: Address) -> List<Exhibit> {
   prove every address: Address {
     if address.shares(level.room, here) { exhibits.has(exhibit_at(address)) }
   } by {
-    every_frame_has_a_number(here, address)
+    every_frame_has_an_index(here, address)
   }
 
   exhibits.sort_by(exhibit => -exhibit.order.score())
@@ -77,42 +77,42 @@ spec fn outdoes(a: Picture, b: Picture) -> Bool {
     and (symmetry_of(a) > symmetry_of(b) or smoothness_of(a) > smoothness_of(b))
 }
 
-// Frames are numbered as a page is read.
-fn frame_in_room(here: Address, number: Int) -> Address {
-  require 0 <= number < frames_in_a_room
-  claim result.shares(level.room, here) and number_of(result) == number
+// A frame's index counts from 0, as a page is read.
+fn frame_in_room(here: Address, index: Int) -> Address {
+  require 0 <= index < frames_in_a_room
+  claim result.shares(level.room, here) and reading_index(result) == index
 
-  here.with_spot(level.frame, Spot { column: number % 8, row: 3 - number / 8 })
+  here.with_spot(level.frame, Spot { column: index % 8, row: 3 - index / 8 })
 }
 
-spec fn number_of(address: Address) -> Int {
+spec fn reading_index(address: Address) -> Int {
   spot = address.spot(level.frame)
   (3 - spot.row) * 8 + spot.column
 }
 
-proof fn every_frame_has_a_number(here: Address, address: Address) {
+proof fn every_frame_has_an_index(here: Address, address: Address) {
   require address.shares(level.room, here)
-  claim 0 <= number_of(address) < frames_in_a_room
-  claim frame_in_room(here, number_of(address)) == address
+  claim 0 <= reading_index(address) < frames_in_a_room
+  claim frame_in_room(here, reading_index(address)) == address
 }
 
-// A picture's place in a ranking, counted from 1. Pictures that tie share a place.
-pub fn place_in(ranking: [Exhibit], order: Order) -> Int {
+// The guide's number for a picture with this order, counted from 1. Pictures that tie share one.
+pub fn number_for(ranking: [Exhibit], order: Order) -> Int {
   claim (result == 1) == every other in ranking { other.order.score() <= order.score() }
 
   1 + ranking.count(other => other.order.score() > order.score())
 }
 
-// The place of the picture at an address. It's none if the ranking is another room's.
-pub fn place_of(ranking: [Exhibit], address: Address) -> Int? {
+// His number for the picture at an address. It's none if the ranking is another room's.
+pub fn number_at(ranking: [Exhibit], address: Address) -> Int? {
   exhibit = try ranking.first_where(other => other.address == address)
-  place_in(ranking, exhibit.order)
+  number_for(ranking, exhibit.order)
 }
 
 // The number that's seen from `here` is the one that the label gives at `there`.
 pub proof fn a_step_never_belies_a_number(here: Address, there: Address) {
-  claim if place_of(ranking(here), there) is some(place) {
-    place == place_in(ranking(there), exhibit_at(there).order)
+  claim if number_at(ranking(here), there) is some(number) {
+    number == number_for(ranking(there), exhibit_at(there).order)
   }
 
   if there.shares(level.room, here) { a_room_has_one_ranking(here, there) }
@@ -126,5 +126,5 @@ proof fn a_room_has_one_ranking(here: Address, there: Address) {
 }
 
 pub proof fn just_her_room_has_numbers(here: Address, there: Address) {
-  claim (place_of(ranking(here), there) is not none) == there.shares(level.room, here)
+  claim (number_at(ranking(here), there) is not none) == there.shares(level.room, here)
 }

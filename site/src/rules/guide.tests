@@ -20,10 +20,10 @@ test "the guide ignores a better picture in the next room" {
   expect ranking(address_of(speck)).all(exhibit => exhibit.picture.is_black(6, 7))
 }
 
-test "pictures that tie share a place" {
+test "pictures that tie share a number" {
   ranked = ranking(address_of(Picture {}))
-  places = ranked.map(exhibit => place_in(ranked, exhibit.order))
-  expect places[..7] == [1, 2, 2, 2, 2, 2, 7]
+  numbers = ranked.map(exhibit => number_for(ranked, exhibit.order))
+  expect numbers[..7] == [1, 2, 2, 2, 2, 2, 7]
 }
 
 test "the ranking is the same from anywhere in a room" (here: Address, spot: Spot) {

@@ -5,7 +5,7 @@ import extra/gestures
 import ../paint/scene { Painter, Scene }
 import ../paint/tags { pin_rect }
 import ../pointing
-import ../rules/guide { place_of }
+import ../rules/guide { number_at }
 import ../rules/level
 import ../space/camera { Rect }
 import ../space/mark { Mark, Surroundings }
@@ -33,7 +33,7 @@ live target = if @mouse is some((x, y)) and not visit.is_moving and not is_on_ma
   none
 }
 
-live target_number = if @target is some(address) { place_of(visit.ranking, address) } else { none }
+live target_number = if @target is some(address) { number_at(visit.ranking, address) } else { none }
 
 pub view Halls() {
   <canvas

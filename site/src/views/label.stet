@@ -3,7 +3,7 @@ import icons { Icon }
 import ../desk
 import ../links
 import ../rules/address { Heading }
-import ../rules/guide { exhibit_at, place_in, place_of }
+import ../rules/guide { exhibit_at, number_at, number_for }
 import ../rules/hanging { picture_at }
 import ../rules/level
 import ../rules/notation { place_name, write_spaced }
@@ -33,7 +33,7 @@ pub view Label() {
     <div><dt>"Smoothness"</dt><dd>"{@exhibit.order.smoothness_percent().to_fixed(1)}%"</dd></div>
     <div>
       <dt>"In this room"</dt>
-      <dd>"No. {place_in(visit.ranking, @exhibit.order)} of {visit.ranking.size}"</dd>
+      <dd>"No. {number_for(visit.ranking, @exhibit.order)} of {visit.ranking.size}"</dd>
     </div>
   </dl>
   <h3>"The guide's top five"</h3>
@@ -55,16 +55,16 @@ fn redraw(picture: Picture) {
 view Neighbor(heading: Heading, own: Picture) {
   if visit.here.step(heading) is some(next) {
     picture = picture_at(next)
-    number = place_of(visit.ranking, next).map(place => "No. {place}")
+    label = number_at(visit.ranking, next).map(number => "No. {number}")
     <button
       class="plain neighbor to-{heading.name}"
       aria-label={
-        if number is some(words) { "Step {heading.name}, {words}" } else { "Step {heading.name}" }
+        if label is some(words) { "Step {heading.name}, {words}" } else { "Step {heading.name}" }
       }
       on.click={visit.look_at(next)}
     >
       <Print picture={picture} ringed={picture.differences(own)}/>
-      if number is some(words) { <span class="place">{words}</span> }
+      if label is some(words) { <span class="number">{words}</span> }
     </button>
   } else {
     <span class="outer-wall to-{heading.name}">"Outer wall"</span>

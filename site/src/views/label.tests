@@ -78,8 +78,8 @@ test "the guide owns up to a tie, and the tied picture is also No. 1" {
 test "each of the top five shows the picture that it goes to" {
   tab = open_museum()
   tab.click("This picture")
-  for place in 1..=5 {
-    entry = ".shortlist li:nth-child({place})"
+  for position in 1..=5 {
+    entry = ".shortlist li:nth-child({position})"
     listed = printed(tab, entry)
     tab.click(css("{entry} button"))
     expect printed(tab, ".framed") == listed
@@ -146,7 +146,7 @@ test "on a phone, each number is in sight, and covers no picture or other number
   press_all(tab, "left left left left down down")
   tab.click("This picture")
   expect by_the_neighbors(tab) == ["No. 2", "No. 8", "No. 31", "No. 23"]
-  (numbers, pictures) = (tab.bounding_boxes(css(".place")), tab.bounding_boxes(css(".print")))
+  (numbers, pictures) = (tab.bounding_boxes(css(".number")), tab.bounding_boxes(css(".print")))
   expect numbers.size == 4 and pictures.size == 10
   for number in numbers {
     expect number.x >= 0.0 and number.x + number.width <= F64(width)

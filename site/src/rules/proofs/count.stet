@@ -58,11 +58,6 @@ pub proof fn blocks_tell_counts_apart(a: Count, b: Count, loose: Int) {
   if a.blocks(loose) == b.blocks(loose) { values_are_unique(a.bits[loose..], b.bits[loose..]) }
 }
 
-pub proof fn blocks_differ_by_digits(a: Count, b: Count, low: Int, high: Int) {
-  require 0 <= low <= high <= min(low + 3, bit_count) and a.agrees_above(high, b)
-  claim b.blocks(low) - a.blocks(low) == b.digit(low, high) - a.digit(low, high)
-}
-
 pub proof fn the_ends_bound_the_blocks(count: Count, other: Count, loose: Int) {
   require 0 <= loose <= bit_count
   claim if count.is_first(loose) { count.blocks(loose) <= other.blocks(loose) }
