@@ -37,7 +37,7 @@ pub var is_flying = false
 // Where the flight that brought her here began. It's none once she has moved.
 pub var flown_from: Address? = none
 
-// The figures and the marks on the canvas are never left behind in another room.
+// The figures and the rosette on the canvas are never left behind in another room.
 tested claim @cast.here == @here and @cast.favorite == @favorite.address
 
 // How far down a glide has come, on the way to its end.

@@ -10,13 +10,14 @@ import ../space/plan
 import ../space/point { middle_of }
 import ../space/stage { Stage }
 import ./district { Mounts, district_side, paint_district }
-import ./marks { mark_visitors_frame, paint_lettering, paint_prize }
+import ./green_mark { paint_mark }
 import ./outside { paint_outside }
 import ./pen { Pen, block, coral, night, ramp, seed_of, within }
 import ./people { paint_guide, paint_passers_by, paint_visitor }
 import ./room { Fittings, paint_room }
 import ./sheets { Sheets }
-import ./tags { paint_mark, paint_outline, paint_pin, paint_target }
+import ./tags { paint_outline, paint_pin, paint_target }
+import ./wall { outline_visitors_frame, paint_lettering, paint_prize }
 import ./warp { paint_warp }
 
 // Everything that the picture depends on, so it needs painting only when this changes. `target` is
@@ -158,7 +159,7 @@ fn paint_cast(pen: Pen, scene: Scene) {
   if not room.is_on(scene.stage) { return }
   (x, y) = plan.frame_middle(cast.favorite.spot(level.frame))
   within(pen, room, plan.room_width, () => {
-    mark_visitors_frame(pen, cast.here)
+    outline_visitors_frame(pen, cast.here)
     paint_prize(pen, x, y)
     paint_guide(pen, cast.guide, (x + 10.5, y - 3.0))
     paint_visitor(pen, cast.visitor)

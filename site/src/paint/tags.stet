@@ -1,9 +1,8 @@
-// What's drawn over the museum at the same size whatever the zoom. It's in pixels.
+// The visitor's pin and the pointer's tag, which keep their size at any zoom. They're in pixels.
 import browser
 import ../space/camera { Rect }
-import ../space/mark { Arrow, Mark, font_size }
 import ../space/stage { Stage }
-import ./pen { Pen, coral, disc, line, mint, night, polygon }
+import ./pen { Pen, coral, disc, night, polygon }
 
 // A map pin, whose point is at this pixel.
 pub fn paint_pin(pen: Pen, label: Str, x: F64, y: F64) {
@@ -18,35 +17,6 @@ pub fn paint_pin(pen: Pen, label: Str, x: F64, y: F64) {
 // About as much as that pin and its label cover.
 pub fn pin_rect(x: F64, y: F64) -> Rect {
   Rect { x: x - 52.0, y: y - 57.0, width: 104.0, height: 57.0 }
-}
-
-// Outlines and names the next place of the directions.
-pub fn paint_mark(pen: Pen, mark: Mark) {
-  paint_outline(pen, mint, mark.place, thickness: mark.thickness)
-  paint_pill(pen, mint, mark.tag)
-  var words = mark.tag
-  if mark.arrow is some(arrow) {
-    paint_arrow(pen, arrow, mark.tag.height / 2.0)
-    words.width -= words.height
-    if arrow.x < words.middle().0 { words.x += words.height }
-  }
-
-  size = font_size(words.height)
-  (x, y) = words.middle()
-  pen.font = "600 {size}px system-ui, sans-serif"
-  pen.text_align = :center
-  pen.fill_style = night
-  pen.fill_text(mark.name, x, y + size / 3.0, words.width - size)
-}
-
-fn paint_arrow(pen: Pen, arrow: Arrow, radius: F64) {
-  pen.save()
-  pen.translate(arrow.x, arrow.y)
-  pen.rotate(arrow.angle)
-  pen.scale(radius, radius)
-  line(pen, night, 0.3, [(-0.65, 0.0), (0.0, 0.0)])
-  polygon(pen, night, [(0.0, -0.6), (0.8, 0.0), (0.0, 0.6)])
-  pen.restore()
 }
 
 // Outlines and names the place that a click would go to. If it's given a stage, the name stays
@@ -77,7 +47,7 @@ fn paint_tag(pen: Pen, text: Str, color: Str, middle: F64, y: F64, kept_on: Stag
   pen.fill_text(text, x, y + 4.0)
 }
 
-fn paint_pill(pen: Pen, color: Str, rect: Rect) {
+pub fn paint_pill(pen: Pen, color: Str, rect: Rect) {
   pen.fill_style = color
   pen.begin_path()
   pen.round_rect(rect.x, rect.y, rect.width, rect.height, rect.height / 2.0)

@@ -11,7 +11,7 @@ import ../space/plan
 import ./pen { Pen, coral, disc, gold, polygon }
 
 // Outlines the visitor's frame, and rings the square that's different in each of its neighbors.
-pub fn mark_visitors_frame(pen: Pen, here: Address) {
+pub fn outline_visitors_frame(pen: Pen, here: Address) {
   (x, y) = plan.frame_middle(here.spot(level.frame))
   pen.stroke_style = coral
   pen.line_width = 1.25
