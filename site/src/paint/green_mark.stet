@@ -1,7 +1,8 @@
 // The green mark, which outlines and names the next place of the directions. It's in pixels.
 import browser
 import ../space/mark { Arrow, Mark, font_size }
-import ./pen { Pen, line, mint, night, polygon }
+import ./colors { mint, night }
+import ./pen { Pen, line, polygon }
 import ./tags { paint_outline, paint_pill }
 
 pub fn paint_mark(pen: Pen, mark: Mark) {

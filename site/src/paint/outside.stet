@@ -1,10 +1,12 @@
 // What's around the whole museum: its roof, its columns and steps, and the night sky. It's in the
 // same units as a district.
 import browser
+import ./colors { paper_pixel, translucent }
 import ./district { district_side }
 import ./pen { Pen, block, disc, polygon }
 
 const stone = "#cdbf9f"
+const starlight = translucent(paper_pixel, 0.55)
 const middle = district_side / 2.0
 
 pub fn paint_outside(pen: Pen) {
@@ -23,7 +25,7 @@ fn paint_stars(pen: Pen) {
   for star in 0..500 {
     x = middle + F64(star * star * 37 % 797) - 398.0
     y = middle + F64(star * star * star * 11 % 499) - 249.0
-    disc(pen, "rgb(250 246 236 / 0.55)", x, y, 0.2 + 0.1 * F64(star % 4))
+    disc(pen, starlight, x, y, 0.2 + 0.1 * F64(star % 4))
   }
 }
 

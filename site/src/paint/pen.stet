@@ -6,11 +6,6 @@ import ../space/camera { Rect }
 
 pub type Pen = CanvasRenderingContext2D
 
-pub const night = "#13111a"
-pub const gold = "#e3b654"
-pub const coral = "#ff6a55"
-pub const mint = "#4dffa6"
-
 pub fn block(pen: Pen, color: Str, x: F64, y: F64, width: F64, height: F64) {
   pen.fill_style = color
   pen.fill_rect(x, y, width, height)

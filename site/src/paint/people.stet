@@ -1,7 +1,8 @@
 // The visitor, the guide and the passers-by. Each is painted with the origin between their feet.
 import browser
 import ../space/walker { Walker }
-import ./pen { Pen, block, coral, disc, gold, line, oval, polygon }
+import ./colors { coral, gold }
+import ./pen { Pen, block, disc, line, oval, polygon }
 
 const ground = 121.5
 const skins = ["#e9b995", "#b9805a", "#7c4f35"]

@@ -3,6 +3,7 @@ import browser
 import ../rules/address { Spot, spots }
 import ../rules/level
 import ../space/plan { room_width }
+import ./colors { highlight_gold, lip_gold, molding_gold }
 import ./pen { Pen, block, disc, line, oval, polygon }
 
 // The edges of the back wall, and of the open front.
@@ -167,9 +168,9 @@ fn paint_frames(pen: Pen, fittings: Fittings, is_near: Bool) {
   layers = if is_near {
     [
       ("rgb(0 0 0 / 0.35)", fittings.shadows),
-      ("#9c7430", fittings.moldings),
-      ("#e2bd68", fittings.highlights),
-      ("#7a5a24", fittings.lips),
+      (molding_gold, fittings.moldings),
+      (highlight_gold, fittings.highlights),
+      (lip_gold, fittings.lips),
     ].list()
   } else {
     [("#c49c4c", fittings.moldings)].list()

@@ -9,10 +9,11 @@ import ../space/mark { Mark }
 import ../space/plan
 import ../space/point { middle_of }
 import ../space/stage { Stage }
+import ./colors { coral, night, night_pixel, translucent }
 import ./district { Mounts, district_side, paint_district }
 import ./green_mark { paint_mark }
 import ./outside { paint_outside }
-import ./pen { Pen, block, coral, night, ramp, seed_of, within }
+import ./pen { Pen, block, ramp, seed_of, within }
 import ./people { paint_guide, paint_passers_by, paint_visitor }
 import ./room { Fittings, paint_room }
 import ./sheets { Sheets }
@@ -111,7 +112,7 @@ fn set_apart(pen: Pen, rect: Rect, scene: Scene) {
   off_middle = max((x - scene.stage.width / 2.0).abs(), (y - scene.stage.height / 2.0).abs())
   shade = 0.6 * ramp(off_middle / rect.width, 0.55, 1.0)
   if shade > 0.0 {
-    block(pen, "rgb(19 17 26 / {shade})", rect.x, rect.y, rect.width, rect.height)
+    block(pen, translucent(night_pixel, shade), rect.x, rect.y, rect.width, rect.height)
   }
 
   pen.stroke_style = night
@@ -141,7 +142,7 @@ fn Painter.paint_room_at(edit self, address: Address, rect: Rect, scene: Scene) 
     paint_room(@pen, @fittings, seed, pictures, is_near)
     if is_near and not address.shares(level.room, scene.cast.here) { paint_passers_by(@pen, seed) }
     if shade > 0.0 {
-      block(@pen, "rgb(19 17 26 / {shade})", 0.0, 0.0, plan.room_width, plan.room_height)
+      block(@pen, translucent(night_pixel, shade), 0.0, 0.0, plan.room_width, plan.room_height)
     }
   })
 }

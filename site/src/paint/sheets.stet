@@ -7,13 +7,11 @@ import ../rules/level { Level }
 import ../rules/notation
 import ../rules/picture { side, square_count }
 import ../space/plan { plot_side }
+import ./colors { Pixel, ink_pixel, paper_pixel }
 import ./pen { coin_toss }
 
-const black: [u8; 4] = [22, 19, 28, 255]
-const white: [u8; 4] = [250, 246, 236, 255]
-
 // An unsettled square could be either, so it's shown as faint static.
-const grays: [[u8; 4]; 2] = [[108, 102, 122, 255], [146, 140, 158, 255]]
+const grays: [Pixel; 2] = [[108, 102, 122, 255], [146, 140, 158, 255]]
 
 // Hundreds of rooms can come into sight together, and making all their sheets in one frame would
 // make the motion stutter.
@@ -87,9 +85,9 @@ fn bitmap_of(address: Address, part: Level, cell_width: Int, cell_height: Int) -
       color = if not settled[square] {
         grays[coin_toss(start + part)]
       } else if is_black {
-        black
+        ink_pixel
       } else {
-        white
+        paper_pixel
       }
 
       for channel in 0..4 { bytes[start + channel] = color[channel] }

@@ -2,7 +2,8 @@
 import browser
 import ../space/camera { Rect }
 import ../space/stage { Stage }
-import ./pen { Pen, coral, disc, night, polygon }
+import ./colors { coral, night, paper }
+import ./pen { Pen, disc, polygon }
 
 // A map pin, whose point is at this pixel.
 pub fn paint_pin(pen: Pen, label: Str, x: F64, y: F64) {
@@ -22,8 +23,8 @@ pub fn pin_rect(x: F64, y: F64) -> Rect {
 // Outlines and names the place that a click would go to. If it's given a stage, the name stays
 // between its sides.
 pub fn paint_target(pen: Pen, rect: Rect, name: Str, kept_on: Stage?) {
-  paint_outline(pen, "#faf6ec", rect)
-  paint_tag(pen, name, "#faf6ec", rect.middle().0, rect.y + rect.height + 12.0, kept_on: kept_on)
+  paint_outline(pen, paper, rect)
+  paint_tag(pen, name, paper, rect.middle().0, rect.y + rect.height + 12.0, kept_on: kept_on)
 }
 
 pub fn paint_outline(pen: Pen, color: Str, rect: Rect, thickness: F64 = 2.0) {

@@ -8,7 +8,8 @@ import ../rules/level
 import ../rules/notation { column_letter }
 import ../rules/picture { side }
 import ../space/plan
-import ./pen { Pen, coral, disc, gold, polygon }
+import ./colors { coral, gold }
+import ./pen { Pen, disc, polygon }
 
 // Outlines the visitor's frame, and rings the square that's different in each of its neighbors.
 pub fn outline_visitors_frame(pen: Pen, here: Address) {

@@ -7,7 +7,8 @@ import ../rules/hanging { is_settled, picture_at }
 import ../rules/picture { side }
 import ../space/camera { Camera }
 import ../space/stage { Stage }
-import ./pen { Pen, block, coin_toss, line, night }
+import ./colors { highlight_gold, ink, lip_gold, molding_gold, night, paper }
+import ./pen { Pen, block, coin_toss, line }
 
 const streak_count = 160
 const golden_ratio = 1.618033988749895
@@ -36,7 +37,7 @@ fn paint_streak(pen: Pen, streak: F64, zoom: F64, reach: F64) {
 
 fn paint_sign(pen: Pen, camera: Camera, square_size: F64) {
   reach = F64(side) / 2.0 * square_size
-  for (color, border) in [("#9c7430", 1.2), ("#e2bd68", 0.9), ("#7a5a24", 0.3)] {
+  for (color, border) in [(molding_gold, 1.2), (highlight_gold, 0.9), (lip_gold, 0.3)] {
     edge = reach + border * square_size
     block(pen, color, -edge, -edge, 2.0 * edge, 2.0 * edge)
   }
@@ -44,7 +45,7 @@ fn paint_sign(pen: Pen, camera: Camera, square_size: F64) {
   at = camera.level()
   for square, is_black in picture_at(camera.middle.address()).squares {
     gray = ["#78728a", "#868094"][coin_toss(square + 256 * at)]
-    color = if not is_settled(square, at) { gray } else if is_black { "#16131c" } else { "#faf6ec" }
+    color = if not is_settled(square, at) { gray } else if is_black { ink } else { paper }
     (column, row) = (F64(square % side), F64(square / side))
     block(
       pen,
