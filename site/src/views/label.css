@@ -23,9 +23,9 @@
 
 /* A number lies in an empty corner of the compass, so no picture shifts as it comes and goes. */
 .neighbor { position: relative; }
-.number { position: absolute; font-size: 0.75rem; line-height: 1; white-space: nowrap; }
-.to-left .number, .to-right .number { top: calc(100% + 0.45rem); left: 50%; translate: -50%; }
-.to-up .number, .to-down .number { top: 50%; left: calc(100% + 0.45rem); translate: 0 -50%; }
+.his-number { position: absolute; font-size: 0.75rem; line-height: 1; white-space: nowrap; }
+.to-left .his-number, .to-right .his-number { top: calc(100% + 0.45rem); left: 50%; translate: -50%; }
+.to-up .his-number, .to-down .his-number { top: 50%; left: calc(100% + 0.45rem); translate: 0 -50%; }
 
 .hint { text-align: center; }
 

@@ -64,7 +64,7 @@ view Neighbor(heading: Heading, own: Picture) {
       on.click={visit.look_at(next)}
     >
       <Print picture={picture} ringed={picture.differences(own)}/>
-      if label is some(words) { <span class="number">{words}</span> }
+      if label is some(words) { <span class="his-number">{words}</span> }
     </button>
   } else {
     <span class="outer-wall to-{heading.name}">"Outer wall"</span>

@@ -146,7 +146,7 @@ test "on a phone, each number is in sight, and covers no picture or other number
   press_all(tab, "left left left left down down")
   tab.click("This picture")
   expect by_the_neighbors(tab) == ["No. 2", "No. 8", "No. 31", "No. 23"]
-  (numbers, pictures) = (tab.bounding_boxes(css(".number")), tab.bounding_boxes(css(".print")))
+  (numbers, pictures) = (tab.bounding_boxes(css(".his-number")), tab.bounding_boxes(css(".print")))
   expect numbers.size == 4 and pictures.size == 10
   for number in numbers {
     expect number.x >= 0.0 and number.x + number.width <= F64(width)
