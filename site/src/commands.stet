@@ -41,7 +41,7 @@ pub fn run(request: Request) {
   match request {
     :walk(heading) => visit.walk(heading)
     :next => wayfinding.walk_first_leg()
-    :zoom(by) => visit.zoom_to(visit.aimed_level + by)
+    :zoom(by) => visit.zoom_to(visit.levels.aimed + by)
     :see_room => visit.return_to_room()
     :see_favorite => visit.see_favorite()
     :skip => visit.skip_move()

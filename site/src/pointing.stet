@@ -30,11 +30,13 @@ data Spin { x: F64, y: F64, grip: Grip, camera: Camera, has_gone_out: Bool = fal
 
 var spin: Spin? = none
 
-// Where a click on this pixel would take the visitor. It's none outside the museum.
+// Where a click on this pixel would take the visitor. It's none outside the museum, and while she
+// can't pick.
 pub fn target_at(x: F64, y: F64) -> Address? {
+  part = level.part_shown(try visit.levels.pointer)
   under = visit.camera.point_at(x, y, visit.stage).address()
-  place = visit.camera.rect_of(under, max(visit.part_shown, level.room), visit.stage)
-  if place.has(x, y) { visit.here.moved_into(visit.part_shown, under) } else { none }
+  place = visit.camera.rect_of(under, max(part, level.room), visit.stage)
+  if place.has(x, y) { visit.here.moved_into(part, under) } else { none }
 }
 
 pub fn click(event: PointerEvent, is_on_mark: Bool) {
@@ -44,17 +46,12 @@ pub fn click(event: PointerEvent, is_on_mark: Bool) {
     return
   }
 
-  target = if can_pick() { target_at(event.x, event.y) } else { none }
-  frame = if visit.part_shown == level.frame { target } else { none }
+  // She can't see what she'd be picking among the streaks.
+  target = if visit.warp > 0.0 { none } else { target_at(event.x, event.y) }
+  frame = if visit.levels.caption <= level.room { target } else { none }
   @last_click = Click { x: event.client_x, y: event.client_y, time: event.time_stamp, frame }
   if is_on_mark { return wayfinding.walk_first_leg() }
   if target is some(address) { pick(address) }
-}
-
-// She can't see what she'd be picking among the streaks, or in a step that began a long way out.
-fn can_pick() -> Bool {
-  is_too_far = visit.camera.level() > max(visit.level_shown, level.wing) + 1
-  not (visit.is_flying or visit.warp > 0.0 or is_too_far)
 }
 
 fn Click.is_doubled_by(self, event: PointerEvent) -> Bool {
@@ -66,9 +63,9 @@ fn Click.is_doubled_by(self, event: PointerEvent) -> Bool {
 // A click goes into a district or a room, and up to a frame. One on her own frame goes closer, or
 // steps back.
 fn pick(target: Address) {
-  at = visit.level_shown
+  at = visit.levels.caption
   if at > level.room {
-    visit.go_to(target, visit.part_shown)
+    visit.go_to(target, level.part_shown(at))
   } else if target == visit.here {
     visit.go_to(target, if at == level.room { level.frame } else { level.room })
   } else {

@@ -57,14 +57,12 @@ pub view Halls() {
 
 fn mark_for_first_leg() -> Mark? {
   (to, leg) = (try wayfinding.destination, try wayfinding.legs_to_go.first())
-
-  // A zoom that only passes through the leg's level would make it flash.
-  is_shown = visit.level_shown == leg.zoom() and visit.aimed_level == leg.zoom()
+  if visit.levels.mark != some(leg.zoom()) { return none }
 
   // A run of steps can draw the camera back until there's no gap for the name.
   has_gaps = visit.camera.level() == leg.zoom()
     or (leg.at == level.frame and visit.stage.scale(visit.camera.zoom) >= 1.0)
-  if visit.is_flying or not is_shown or not has_gaps { return none }
+  if not has_gaps { return none }
   Mark(to, leg.at, leg.stop_name(to), Surroundings {
     camera: visit.camera,
     stage: visit.stage,

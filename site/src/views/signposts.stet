@@ -7,7 +7,7 @@ import ../space/plan
 import ../visit
 
 pub view Caption() {
-  live at = visit.level_shown
+  live at = visit.levels.caption
 
   <div class="caption">
     <h2>{place_name(visit.in_view, @at)}</h2>
@@ -35,7 +35,7 @@ fn likeness_in(at: Level) -> Text {
 }
 
 pub view ZoomBar() {
-  live at = if visit.is_flying { visit.camera.level() } else { visit.aimed_level }
+  live at = visit.levels.zoom_bar
 
   <div class="zoom-bar" inert={visit.is_flying}>
     <button
