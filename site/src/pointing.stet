@@ -4,6 +4,7 @@ import ./rules/address { Address }
 import ./rules/level
 import ./space/camera { Camera }
 import ./space/point { Point, middle_of }
+import ./space/target { Target }
 import ./visit
 import ./wayfinding
 
@@ -32,11 +33,12 @@ var spin: Spin? = none
 
 // Where a click on this pixel would take the visitor. It's none outside the museum, and while she
 // can't pick.
-pub fn target_at(x: F64, y: F64) -> Address? {
+pub fn target_at(x: F64, y: F64) -> Target? {
   part = level.part_shown(try visit.levels.pointer)
   under = visit.camera.point_at(x, y, visit.stage).address()
   place = visit.camera.rect_of(under, max(part, level.room), visit.stage)
-  if place.has(x, y) { visit.here.moved_into(part, under) } else { none }
+  if not place.has(x, y) { return none }
+  Target(visit.here.moved_into(part, under), part, visit.ranking)
 }
 
 pub fn click(event: PointerEvent, is_on_mark: Bool) {
@@ -48,10 +50,10 @@ pub fn click(event: PointerEvent, is_on_mark: Bool) {
 
   // She can't see what she'd be picking among the streaks.
   target = if visit.warp > 0.0 { none } else { target_at(event.x, event.y) }
-  frame = if visit.levels.caption <= level.room { target } else { none }
+  frame = if target?.at == some(level.frame) { target?.address } else { none }
   @last_click = Click { x: event.client_x, y: event.client_y, time: event.time_stamp, frame }
   if is_on_mark { return wayfinding.walk_first_leg() }
-  if target is some(address) { pick(address) }
+  if target is some(picked) { pick(picked) }
 }
 
 fn Click.is_doubled_by(self, event: PointerEvent) -> Bool {
@@ -62,14 +64,14 @@ fn Click.is_doubled_by(self, event: PointerEvent) -> Bool {
 
 // A click goes into a district or a room, and up to a frame. One on her own frame goes closer, or
 // steps back.
-fn pick(target: Address) {
-  at = visit.levels.caption
-  if at > level.room {
-    visit.go_to(target, level.part_shown(at))
-  } else if target == visit.here {
-    visit.go_to(target, if at == level.room { level.frame } else { level.room })
+fn pick(target: Target) {
+  shown = visit.levels.caption
+  if target.at != level.frame {
+    visit.go_to(target.address, target.at)
+  } else if target.address == visit.here {
+    visit.go_to(target.address, if shown == level.room { level.frame } else { level.room })
   } else {
-    visit.go_to(target, at)
+    visit.go_to(target.address, shown)
   }
 }
 

@@ -2,13 +2,13 @@
 import browser
 import ../rules/address { Address, spots }
 import ../rules/level { Level }
-import ../rules/notation { place_name }
 import ../space/camera { Camera, Rect, Sight }
 import ../space/cast { Cast }
 import ../space/mark { Mark }
 import ../space/plan
 import ../space/point { middle_of }
 import ../space/stage { Stage }
+import ../space/target { Target }
 import ./colors { coral, night, night_pixel, translucent }
 import ./district { Mounts, district_side, paint_district }
 import ./green_mark { paint_mark }
@@ -22,13 +22,11 @@ import ./wall { outline_visitors_frame, paint_lettering, paint_prize }
 import ./warp { paint_warp }
 
 // Everything that the picture depends on, so it needs painting only when this changes. `target` is
-// what the pointer is over, and `target_number` is the guide's for the picture there. `warp` is how
-// far a fast glide has hidden the museum, from 0 to 1.
+// what the pointer is over, and `warp` is how far a fast glide has hidden the museum, from 0 to 1.
 pub data Scene {
   camera: Camera,
   cast: Cast,
-  target: Address?,
-  target_number: Int?,
+  target: Target?,
   mark: Mark?,
   is_flying: Bool,
   warp: F64,
@@ -172,21 +170,20 @@ fn paint_cast(pen: Pen, scene: Scene) {
 
 // The outline and the name of the place that a click would go to, with a frame's number.
 pub fn Scene.target_tag(self) -> (Rect, Text)? {
-  (target, part) = (try @target, level.part_shown(@camera.level()))
-  var words = place_name(target, part)
-  if part == level.frame and @target_number is some(number) { words.add(", No. {number}") }
-  (@camera.rect_of(target, part, @stage), words)
+  target = try @target
+  (@camera.rect_of(target.address, target.at, @stage), target.in_words())
 }
 
 fn paint_tags(pen: Pen, scene: Scene) {
-  part = level.part_shown(scene.camera.level())
   if scene.target_tag() is some((rect, name)) {
     // If the stage's side cut a frame's tag off, "No. 14" could read as "No. 1".
-    paint_target(pen, rect, name, if part == level.frame { scene.stage } else { none })
+    is_frame = scene.target?.at == some(level.frame)
+    paint_target(pen, rect, name, if is_frame { scene.stage } else { none })
   }
 
   (x, y) = scene.camera.pixel_of(middle_of(scene.cast.here, level.frame), scene.stage)
   if scene.camera.zoom < 1.8 or not scene.stage.has(x, y) { return }
+  part = level.part_shown(scene.camera.level())
   paint_outline(pen, coral, scene.camera.rect_of(scene.cast.here, part, scene.stage))
   paint_pin(pen, if scene.is_flying { "We're going here" } else { "You are here" }, x, y)
 }

@@ -4,14 +4,28 @@ import ../helpers {
   press_all,
 }
 import ../rules/address { Address, Spot }
-import ../rules/guide { number_at, ranking }
+import ../rules/guide { Exhibit, ranking }
 import ../rules/hanging { address_of }
-import ../rules/level
+import ../rules/level { Level }
 import ../rules/postcards { Postcard }
 import ../space/camera { Camera }
 import ../space/cast { Cast }
 import ../space/stage { Stage }
+import ../space/target { Target }
 import ./scene { Scene }
+
+fn pointing_at(address: Address, here: Address, shown: Level, ranked: [Exhibit]) -> Scene {
+  Scene {
+    camera: Camera.framing(here, shown, Stage {}),
+    cast: Cast(here, here),
+    target: Target(address, level.part_shown(shown), ranked),
+    mark: none,
+    is_flying: false,
+    warp: 0.0,
+    stage: Stage {},
+    pixel_ratio: 1.0,
+  }
+}
 
 test "the tag outlines and names the target, at the size of place that can be picked" {
   (shown, part, name) = each(
@@ -31,18 +45,7 @@ test "the tag outlines and names the target, at the size of place that can be pi
     target = target.with_spot(level.wing, Spot { column: 1, row: 2 })
   }
 
-  scene = Scene {
-    camera: Camera.framing(here, shown, Stage {}),
-    cast: Cast(here, here),
-    target,
-    target_number: none,
-    mark: none,
-    is_flying: false,
-    warp: 0.0,
-    stage: Stage {},
-    pixel_ratio: 1.0,
-  }
-
+  scene = pointing_at(target, here, shown, [])
   expect scene.target_tag() == some((scene.camera.rect_of(target, part, Stage {}), name))
   expect Scene { ..scene, target: none }.target_tag() is none
 }
@@ -60,18 +63,7 @@ test "a frame's tag has the guide's number after its name, and a room's has none
   )
   here = address_of(postcard.picture())
   target = here.with_spot(level.frame, Spot { column, row })
-  scene = Scene {
-    camera: Camera.framing(here, shown, Stage {}),
-    cast: Cast(here, here),
-    target,
-    target_number: number_at(ranking(here), target),
-    mark: none,
-    is_flying: false,
-    warp: 0.0,
-    stage: Stage {},
-    pixel_ratio: 1.0,
-  }
-
+  scene = pointing_at(target, here, shown, ranking(here))
   expect scene.target_tag().map(tag => tag.1) == some(words)
 }
 

@@ -5,7 +5,6 @@ import extra/gestures
 import ../paint/scene { Painter, Scene }
 import ../paint/tags { pin_rect }
 import ../pointing
-import ../rules/guide { number_at }
 import ../rules/level
 import ../space/camera { Rect }
 import ../space/mark { Mark, Surroundings }
@@ -32,8 +31,6 @@ live target = if @mouse is some((x, y)) and not visit.is_moving and not is_on_ma
 } else {
   none
 }
-
-live target_number = if @target is some(address) { number_at(visit.ranking, address) } else { none }
 
 pub view Halls() {
   <canvas
@@ -109,7 +106,6 @@ fn animate(canvas: HTMLCanvasElement) {
       camera: visit.camera,
       cast: visit.cast,
       target: @target,
-      target_number: @target_number,
       mark: @next_mark,
       is_flying: visit.is_flying,
       warp: visit.warp,
