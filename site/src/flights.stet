@@ -1,24 +1,14 @@
 // Being flown to a picture, with directions.
 import router
-import storage
 import widgets/toasts
+import ./last_flight
 import ./links
 import ./rules/address { Address }
 import ./rules/hanging { address_of }
-import ./rules/notation
 import ./rules/picture { Picture }
 import ./views/panel
 import ./visit
 import ./wayfinding
-
-// Back's history outlasts a reload, so this has to as well. The destination reports any failure.
-live saved_start = storage.slot("flight_start", "", area: :tab, shows_notice: false)
-
-// Where the last flight began, not counting a return there.
-pub var start = notation.read(@saved_start.value)
-
-// Where the last flight ended, even if it was a return.
-pub var last_stop: Address? = none
 
 pub fn fly_to(address: Address) {
   if address == visit.here {
@@ -26,18 +16,17 @@ pub fn fly_to(address: Address) {
     return visit.return_to_room()
   }
 
-  @start = visit.here
-  @saved_start.set(notation.write(visit.here))
+  last_flight.note_start(visit.here)
   wayfinding.head_for(address)
   set_off(address)
 }
 
 pub fn return_to_start() {
-  if @start is some(start) { set_off(start) }
+  if last_flight.start is some(start) { set_off(start) }
 }
 
 fn set_off(address: Address) {
-  @last_stop = address
+  last_flight.note_take_off(visit.here, address)
   panel.show(:directions)
   panel.show_halls()
   links.note_flight(address)
@@ -63,7 +52,7 @@ task follow_links {
 
 fn follow_link(address: Address) {
   // Going back to where she set out keeps the destination, so that she can walk there.
-  if @start == some(address) { set_off(address) } else { fly_to(address) }
+  if last_flight.start == some(address) { set_off(address) } else { fly_to(address) }
 
   // Back puts the page's scroll where it was, which on a phone is down at the desk.
   _ = await Window.next_frame()

@@ -1,5 +1,6 @@
 // Where the visitor is, what she can see, and how she gets about.
 import widgets/toasts
+import ./last_flight
 import ./links
 import ./rules/address { Address, Heading }
 import ./rules/directions { after_arrow }
@@ -33,9 +34,6 @@ var move: Move? = none
 
 // It rises to 1 while the camera is going too fast for the museum to be shown.
 pub var warp = 0.0
-
-// Where the flight that brought her here began. It's none once she has moved.
-pub var flown_from: Address? = none
 
 // The figures and the rosette on the canvas are never left behind in another room.
 tested claim @cast.here == @here and @cast.favorite == @favorite.address
@@ -79,9 +77,7 @@ fn start_move(kind: MoveKind, at: Level, haste: F64 = 1.0) {
 
 // An earlier flight isn't landed, so a change of mind in midair sets off from where the camera is.
 pub fn take_off(address: Address) {
-  from = @here
   stand_at(address)
-  @flown_from = from
   start_move(:flight, level.room)
 }
 
@@ -94,9 +90,9 @@ pub fn skip_move() {
 }
 
 pub fn stand_at(address: Address) {
-  if address != @here { @flown_from = none }
   @here = address
   links.note_stroll(address)
+  last_flight.note_visitor_at(address)
   @cast.move_to(address, @favorite.address)
 }
 

@@ -1,25 +1,26 @@
 // The directions to the destination.
 import ../flights
+import ../last_flight
 import ../rules/address { Address }
 import ../rules/amounts
 import ../rules/directions { Leg, legs, presses }
 import ../rules/hanging { picture_at }
 import ../space/point { meters_between }
 import ../visit
-import ../wayfinding
+import ../wayfinding { Standing, Way }
 import ./print { Print }
 
 pub view Route() {
-  if wayfinding.destination is some(to) {
-    <Summary to={to}/>
-    <Controls to={to}/>
-    if visit.here != to {
+  if wayfinding.way is some(way) {
+    <Summary to={way.to}/>
+    <Controls way={way}/>
+    if visit.here != way.to {
       <p class="hint">
         "Go to the green mark with the arrow keys, or click it, or press Next or N."
       </p>
     }
-    <Length to={to}/>
-    <Lines to={to}/>
+    <Length way={way}/>
+    <Lines way={way}/>
   } else {
     <p class="empty">
       "Draw something at the front desk and ask to be flown or walked there. The directions will be here."
@@ -27,25 +28,28 @@ pub view Route() {
   }
 }
 
+// What she's told, and the words of the link that flies her to the destination.
+table news_for(standing: Standing) -> (Str, Str?) {
+  :flying_there => ("On our way…", none)
+  :flying_back  => ("Going back to where you set out…", none)
+  :arrived      => ("Here it is. It has always hung here.", none)
+  :wandered_off => ("You've wandered off.", "Take me back")
+  :at_start     => ("You set out from here.", "Fly me there")
+  :on_the_way   => ("This is the way.", "Fly me there")
+}
+
 view Summary(to: Address) {
+  (news, offer) = news_for(wayfinding.standing_toward(to))
+
   <div class="summary">
     <div class="framed"><Print picture={picture_at(to)}/></div>
     <div role="status">
       <p class="news">
-        if visit.is_flying {
-          if visit.here == to { "On our way…" } else { "Going back to where you set out…" }
-        } else if visit.here == to {
-          "Here it is. It has always hung here."
-        } else if flights.last_stop == some(to) {
-          "You've wandered off. "
-          <button class="link" on.click={flights.fly_to(to)}>"Take me back"</button>
-        } else {
-          if flights.start == some(visit.here) {
-            "You set out from here. "
-          } else {
-            "This is the way. "
-          }
-          <button class="link" on.click={flights.fly_to(to)}>"Fly me there"</button>
+        {news}
+        if offer is some(words) {
+          " "
+          // With a key, a link doesn't keep the focus when it becomes another.
+          <button class="link" key={words} on.click={flights.fly_to(to)}>{words}</button>
         }
       </p>
       if visit.here != to { <p class="count">{count_of(wayfinding.legs_to_go)}</p> }
@@ -58,12 +62,12 @@ fn count_of(route: [Leg]) -> Text {
 }
 
 // Next stays in its place after the last line, so that one press too many hits nothing else.
-view Controls(to: Address) {
+view Controls(way: Way) {
   <div class="controls">
-    <div class="next" class.flown={wayfinding.flown_from is not none}>
+    <div class="next" class.flown={way.origin == :take_off}>
       <p>
         if wayfinding.legs_to_go.first() is some(leg) {
-          "{leg.in_words()} to "<b>{leg.stop_name(to)}</b>
+          "{leg.in_words()} to "<b>{leg.stop_name(way.to)}</b>
         } else {
           "There's no further to go."
         }
@@ -82,35 +86,26 @@ view Controls(to: Address) {
   </div>
 }
 
-view Length(to: Address) {
-  from = wayfinding.flown_from else visit.here
-  meters = meters_between(from, to)
-  origin = if wayfinding.flown_from is none { "you" } else { "where you set out" }
+view Length(way: Way) {
+  meters = meters_between(way.from, way.to)
+  (distance, time) = (amounts.distance(meters), amounts.walking_time(meters))
 
   <p class="length">
-    if from != to {
-      <span>
-        "It's {amounts.distance(meters)} from {origin}, or {amounts.walking_time(meters)} on foot."
-      </span>
+    if way.from != way.to {
+      <span>"It's {distance} from {way.origin.words}, or {time} on foot."</span>
     }
-    if flights.start is some(start) and start != visit.here {
+    if last_flight.start is some(start) and start != visit.here {
       " "
       <button class="link" on.click={flights.return_to_start()}>"Go to the start"</button>
     }
   </p>
 }
 
-view Lines(to: Address) {
-  live route = if wayfinding.flown_from is some(from) {
-    legs(from, to)
-  } else {
-    wayfinding.legs_to_go
-  }
-
+view Lines(way: Way) {
   <ol class="legs">
-    for leg in @route key leg.at {
-      <li class.ahead={is_ahead(leg, to)}>
-        <span>{leg.in_words()}</span>" to "<b>{leg.stop_name(to)}</b>
+    for leg in way.lines key leg.at {
+      <li class.ahead={is_ahead(leg, way.to)}>
+        <span>{leg.in_words()}</span>" to "<b>{leg.stop_name(way.to)}</b>
       </li>
     }
   </ol>
