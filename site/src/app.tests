@@ -1,6 +1,6 @@
 import test_tabs { BoundingBox, BrowserTab, css, wait }
 import ./helpers {
-  canvas_of, caption, frame_pixel, on_the_way_to_the_heart, open_museum, open_still_museum,
+  arrived, canvas_of, caption, frame_pixel, on_the_way_to_the_heart, open_museum, open_still_museum,
   outlined_frames, picture_on_wall, press_all, prize_frames, to_go,
 }
 import ./rules/picture { Picture }
@@ -71,7 +71,7 @@ test "after a click on a tab, the arrow keys walk" {
   press_all(tab, "left left down")
   for button in ["Walk me there", "This picture", "Directions"] { tab.click(button) }
   press_all(tab, "right right up")
-  expect tab.is_visible("Here it is. It has always hung here.")
+  expect tab.is_visible(arrived)
 }
 
 test "after a click on the slider, they walk too" {

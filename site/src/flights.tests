@@ -1,7 +1,7 @@
 import test_tabs { BrowserTab, becomes_true, css, wait }
 import ./helpers {
-  canvas_of, caption, draw_line, open_museum, outlined_frames, picture_on_wall, printed,
-  shown_address, expected_sign, sign_at, varying_squares,
+  arrived, canvas_of, caption, draw_line, expected_sign, lines, open_museum, open_still_museum,
+  outlined_frames, picture_on_wall, press_line, printed, shown_address, sign_at, varying_squares,
 }
 import ./rules/directions { legs }
 import ./rules/hanging { address_of }
@@ -24,7 +24,7 @@ test "a drawing is flown to, by way of the whole museum, and it's on the wall th
   expect tab.is_visible("On our way…")
   expect becomes_true(8s, () => caption(tab)[0] == "The whole museum")
   expect tab.count(css(".legs .ahead")) > 30
-  expect becomes_true(8s, () => tab.is_visible("Here it is. It has always hung here."))
+  expect becomes_true(8s, () => tab.is_visible(arrived))
   expect tab.count(css(".legs .ahead")) == 0
   wait(1s)
   expect picture_in_front(tab) == Picture.from((x, y) => x == y)
@@ -64,26 +64,25 @@ test "the directions to a near relative are short, and right" {
   expect tab.is_visible("It hangs 11 meters from you.")
   tab.click("Fly me to it")
   wait(2s)
-  expect tab.texts(css(".legs li")) == ["7 left to Frame A4"]
+  expect lines(tab) == ["7 left to Frame A4"]
   expect tab.is_visible("It's 11 meters from where you set out, or 8 seconds on foot.")
   destination = printed(tab, ".summary")
   tab.press("down")
 
   // Wandering off keeps the destination, and the directions come along.
-  expect tab.texts(css(".legs li")) == ["1 up to Frame A4"]
+  expect lines(tab) == ["1 up to Frame A4"]
   expect printed(tab, ".summary") == destination
   tab.press("right")
   expect tab.is_visible("It's 2 meters from you, or 2 seconds on foot.")
   tab.press("left")
   tab.click("Take me back")
-  expect tab.texts(css(".legs li")) == ["1 up to Frame A4"]
+  expect lines(tab) == ["1 up to Frame A4"]
 }
 
 // The cat's address, with other pairs for its annex, its galaxy, its wing, its room and its frame.
 test "going Back, and walking the listed directions with the arrow keys, ends at the picture" {
   set_time_limit(120s)
-  tab = open_museum()
-  tab.set_reduced_motion(true)
+  tab = open_still_museum()
   tab.click("This picture")
   cat = shown_address(tab)
   goal = "G4{cat[2..38]}F5{cat[40..80]}D6D5F3"
@@ -91,7 +90,7 @@ test "going Back, and walking the listed directions with the arrow keys, ends at
   tab.type("Address", goal)
   tab.click("Go")
   tab.back()
-  listed = tab.texts(css(".legs li"))
+  listed = lines(tab)
   expect listed == [
     "1 right, 2 down to Annex G4",
     "2 left, 3 down to Galaxy F5",
@@ -102,15 +101,13 @@ test "going Back, and walking the listed directions with the arrow keys, ends at
 
   for i, zoom in ["44", "25", "4", "3", "1"] {
     tab.type("Zoom", zoom)
-    expect tab.texts(css(".legs li")) == listed[i..]
-    for move in listed[i].cut_text(" to ").0.split_text(", ") {
-      (count, key) = move.cut(' ')
-      for _ in 0..(count.to_int() else 0) { tab.press_in(css("#halls"), key else "") }
-    }
+    expect lines(tab) == listed[i..]
+    tab.focus(css("#halls"))
+    press_line(tab, listed[i])
   }
 
   wait(1s)
-  expect tab.is_visible("Here it is. It has always hung here.")
+  expect tab.is_visible(arrived)
   expect picture_in_front(tab) == printed(tab, ".summary")
   tab.click("This picture")
   expect shown_address(tab) == goal
@@ -143,7 +140,7 @@ test "however she asked for a flight, Back puts her at the start of the directio
   if has_landed { tab.press("escape") } else { wait(1s) }
   tab.back()
   tab.press("escape")
-  listed = tab.texts(css(".legs li"))
+  listed = lines(tab)
   expect printed(tab, ".summary") == goal
 
   tab.click("This picture")
@@ -170,8 +167,7 @@ test "on the way back the directions are all lit, and from their start she can f
 
 // Here Back has made the latest flight, so another Back wouldn't undo it.
 test "a button goes to the start of the directions, even where Back wouldn't" {
-  tab = open_museum()
-  tab.set_reduced_motion(true)
+  tab = open_still_museum()
   for postcard in ["The heart", "The boat"] {
     tab.click("Front desk")
     tab.click(postcard)
@@ -180,11 +176,11 @@ test "a button goes to the start of the directions, even where Back wouldn't" {
 
   tab.back()
   tab.back()
-  listed = tab.texts(css(".legs li"))
+  listed = lines(tab)
   tab.click("Go to the start")
   wait(1s)
   expect picture_in_front(tab) == Postcard.heart.picture()
-  expect printed(tab, ".summary") == Postcard.cat.picture() and tab.texts(css(".legs li")) == listed
+  expect printed(tab, ".summary") == Postcard.cat.picture() and lines(tab) == listed
   expect not tab.is_visible("Go to the start")
 }
 
@@ -196,15 +192,14 @@ test "no part of the page says that she has arrived until she has" {
     tab.click("Front desk")
     expect tab.is_visible("You're standing in front of it.") == has_landed
     tab.click("Directions")
-    expect tab.is_visible("Here it is. It has always hung here.") == has_landed
+    expect tab.is_visible(arrived) == has_landed
     expect tab.has_text(css(".guide-bar p"), "in your room") == has_landed
     tab.press("escape")
   }
 }
 
 test "asking for the picture that she's at brings her room back into sight" {
-  tab = open_museum()
-  tab.set_reduced_motion(true)
+  tab = open_still_museum()
   tab.type("Zoom", "30")
   tab.click("The cat")
   tab.click("Fly me to it")

@@ -4,6 +4,8 @@ import ./rules/hanging { address_of, picture_at }
 import ./rules/level { Level }
 import ./rules/picture { Picture, square_count }
 
+pub const arrived = "Here it is. It has always hung here."
+
 // In a window of this size, a square of a picture is four pixels when a room fills the stage.
 pub fn open_museum(address: Str = "/") -> BrowserTab {
   tab = open_blank_tab()
@@ -40,6 +42,14 @@ pub fn press_all(tab: BrowserTab, keys: Str) {
   for key in keys.words() { tab.press(key) }
 }
 
+// Walks a line of the directions by the arrow keys.
+pub fn press_line(tab: BrowserTab, line: Str) {
+  for move in line.cut_text(" to ").0.split_text(", ") {
+    (count, key) = move.cut(' ')
+    for _ in 0..(count.to_int() else 0) { tab.press(key else "") }
+  }
+}
+
 pub fn lines(tab: BrowserTab) -> List<Text> { tab.texts(css(".legs li")) }
 
 // It's empty if no count is shown.
@@ -54,15 +64,55 @@ pub fn frame_pixel(canvas: BoundingBox, frame: Str) -> (F64, F64) {
 
 pub fn canvas_of(tab: BrowserTab) -> BoundingBox { tab.bounding_box(css("#halls")) }
 
+// The canvas is this many times as high as a district that fills the stage. These and the other
+// measurements here aren't taken from space/, so that a slip there can't move the tests with it.
+pub const district_margin = 1.22
+pub const museum_margin = 1.6
+
+// A district has eight plots to a side.
+pub fn plot_size(canvas: BoundingBox, margin: F64 = district_margin) -> F64 {
+  canvas.height / margin / 8.0
+}
+
+// Where the middle of a plot, such as "C2", is on the canvas when its district fills the stage. The
+// next district's plots go on from there, so its first column is "I".
+pub fn plot_pixel(canvas: BoundingBox, plot: Str, margin: F64 = district_margin) -> (F64, F64) {
+  (column, row) = (F64(plot[0] - 'A'), F64(plot[1] - '1'))
+  size = plot_size(canvas, margin: margin)
+  (canvas.width / 2.0 + size * (column - 3.5), canvas.height / 2.0 + size * (3.5 - row))
+}
+
+// Where a point of a wing is on the canvas while that wing fills the stage. A wing is 1,024 units
+// each way, and they're counted from its top left.
+pub fn wing_pixel(canvas: BoundingBox, x: F64, y: F64) -> (F64, F64) {
+  unit = canvas.height / district_margin / 1024.0
+  (canvas.width / 2.0 + unit * (x - 512.0), canvas.height / 2.0 + unit * (y - 512.0))
+}
+
+// None of these gestures waits, so a test says itself how long the camera gets.
+pub fn point_at(tab: BrowserTab, pixel: (F64, F64)) {
+  tab.point_at(css("#halls"), pixel.0, pixel.1)
+}
+
+pub fn click_at(tab: BrowserTab, pixel: (F64, F64)) {
+  point_at(tab, pixel)
+  tab.pointer_down()
+  tab.pointer_up()
+}
+
+pub fn drag(tab: BrowserTab, from: (F64, F64), to: (F64, F64)) {
+  point_at(tab, from)
+  tab.pointer_down()
+  point_at(tab, to)
+  tab.pointer_up()
+}
+
 pub fn point_at_frame(tab: BrowserTab, frame: Str) {
-  (x, y) = frame_pixel(canvas_of(tab), frame)
-  tab.point_at(css("#halls"), x, y)
+  point_at(tab, frame_pixel(canvas_of(tab), frame))
 }
 
 pub fn click_frame(tab: BrowserTab, frame: Str) {
-  point_at_frame(tab, frame)
-  tab.pointer_down()
-  tab.pointer_up()
+  click_at(tab, frame_pixel(canvas_of(tab), frame))
 }
 
 pub fn picture_on_wall(tab: BrowserTab, frame: Str) -> Picture {

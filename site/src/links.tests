@@ -1,5 +1,5 @@
 import test_tabs { css, wait }
-import ./helpers { open_museum, picture_on_wall, printed, shown_address }
+import ./helpers { open_museum, open_still_museum, picture_on_wall, printed, shown_address }
 import ./rules/picture { Picture, square_count }
 import ./rules/postcards { Postcard }
 
@@ -28,8 +28,7 @@ test "a link that was shared long ago still opens at its picture" {
 }
 
 test "Back undoes a flight, and goes to the frame that it left from" {
-  tab = open_museum()
-  tab.set_reduced_motion(true)
+  tab = open_still_museum()
   tab.press("left")
   tab.press("down")
   tab.click("The heart")

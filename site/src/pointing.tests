@@ -1,8 +1,9 @@
 import random
 import test_tabs { BrowserTab, css, wait }
 import ./helpers {
-  canvas_of, caption, frame_pixel, on_the_way_to_the_heart, open_museum, open_still_museum,
-  outlined_frames, press_all, sign_at, expected_sign, to_go,
+  arrived, canvas_of, caption, click_at, click_frame, drag, expected_sign, frame_pixel,
+  on_the_way_to_the_heart, open_museum, open_still_museum, outlined_frames, press_all, sign_at,
+  to_go,
 }
 import ./rules/address { Spot }
 import ./rules/hanging { address_of }
@@ -14,12 +15,6 @@ import ./space/point { middle_of }
 import ./space/stage { Stage }
 
 with test_tabs
-
-fn click_at(tab: BrowserTab, pixel: (F64, F64)) {
-  tab.point_at(css("#halls"), pixel.0, pixel.1)
-  tab.pointer_down()
-  tab.pointer_up()
-}
 
 // The camera moves between the clicks, as it does for most people.
 fn double_click_at(tab: BrowserTab, pixel: (F64, F64), gap: Duration) {
@@ -49,7 +44,7 @@ test "a double click on the last line's name ends at her picture" {
   press_all(tab, "left left down")
   tab.click("Walk me there")
   double_click_at(tab, (832.0, 234.0), 250ms)
-  expect tab.is_visible("Here it is. It has always hung here.") and outlined_frames(tab) == ["H4"]
+  expect tab.is_visible(arrived) and outlined_frames(tab) == ["H4"]
 }
 
 test "a double click on a frame goes up close to it" {
@@ -96,7 +91,7 @@ test "at any zoom and spot, a second click or tap moves her no further, and goes
 
 test "a click counts if it's elsewhere, or over half a second after the last that did" {
   tab = open_still_museum()
-  for frame in ["B2", "C2"] { click_at(tab, frame_pixel(canvas_of(tab), frame)) }
+  for frame in ["B2", "C2"] { click_frame(tab, frame) }
   expect caption(tab)[0] == "Room C" and tab.address().ends_with("C2")
 
   // Of these, the first and the third count.
@@ -194,10 +189,7 @@ test "a step through a doorway keeps to the room however it's taken" {
   tab.click("This picture")
 
   // This brings the next room's first frames into sight.
-  tab.point_at(css("#halls"), 700.0, 300.0)
-  tab.pointer_down()
-  tab.point_at(css("#halls"), 450.0, 300.0)
-  tab.pointer_up()
+  drag(tab, (700.0, 300.0), (450.0, 300.0))
   always(
     () => names_level(tab, level.room),
     () => {

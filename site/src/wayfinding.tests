@@ -1,13 +1,11 @@
 import test_tabs { BrowserTab, css, wait }
 import ./helpers {
-  at_the_heart, canvas_of, caption, outlined_frames, lines, on_the_way_to_the_heart, open_museum,
-  open_still_museum, press_all, printed, to_go,
+  arrived, at_the_heart, canvas_of, caption, drag, lines, on_the_way_to_the_heart, open_museum,
+  open_still_museum, outlined_frames, press_all, press_line, printed, to_go,
 }
 import ./rules/postcards { Postcard }
 
 with test_tabs
-
-const arrived = "Here it is. It has always hung here."
 
 test "the list is the way that she was flown until she moves, and then it follows her" {
   set_time_limit(120s)
@@ -118,10 +116,7 @@ test "Show the way brings the camera back to her, however far it has been dragge
   press_all(tab, keys)
   address = tab.address()
   tab.type("Zoom", "6")
-  tab.point_at(css("#halls"), 900.0, 300.0)
-  tab.pointer_down()
-  tab.point_at(css("#halls"), 20.0, 300.0)
-  tab.pointer_up()
+  drag(tab, (900.0, 300.0), (20.0, 300.0))
   tab.click("Show the way")
   expect tab.address() == address and caption(tab)[0] == shown
 }
@@ -182,13 +177,6 @@ test "the arrow keys walk from one corner of the museum to the other, a press at
   }
 
   expect tab.is_visible(arrived)
-}
-
-fn press_line(tab: BrowserTab, line: Str) {
-  for move in line.cut_text(" to ").0.split_text(", ") {
-    (count, key) = move.cut(' ')
-    for _ in 0..(count.to_int() else 0) { tab.press(key else "") }
-  }
 }
 
 test "quick presses of N each walk a line, at any zoom, and the last shows her room" {

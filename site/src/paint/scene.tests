@@ -1,5 +1,8 @@
-import test_tabs { BrowserTab, css, wait }
-import ../helpers { canvas_of, expected_sign, frame_pixel, open_museum, sign_at, varying_squares }
+import test_tabs { BrowserTab, wait }
+import ../helpers {
+  canvas_of, district_margin, drag, expected_sign, frame_pixel, museum_margin, open_museum,
+  open_still_museum, plot_pixel, plot_size, sign_at, varying_squares,
+}
 import ../rules/address { Address, Heading, Spot }
 import ../rules/count { Count, bit_count }
 import ../rules/hanging { address_of }
@@ -11,14 +14,14 @@ with test_tabs
 
 fn cat() -> Address { address_of(Postcard.cat.picture()) }
 
-// Reads the sign in one plot of the district that fills the stage. The plots of the districts
-// around it go on from its own, and are shaded.
-fn sign_in_plot(tab: BrowserTab, column: Int, row: Int, margin: F64 = 1.22) -> Text {
+// Reads the sign in one plot of the district that fills the stage, or of the next, which is shaded.
+// A plot is 24 squares across.
+fn sign_in_plot(tab: BrowserTab, plot: Str, margin: F64 = district_margin) -> Text {
   canvas = canvas_of(tab)
-  square = canvas.height / margin / 192.0
-  left = canvas.width / 2.0 + square * F64(24 * column - 96 + 4)
-  top = canvas.height / 2.0 + square * F64(72 - 24 * row + 4)
-  sign_at(tab, left, top, square, shade: if 0 <= column < 8 { 0.0 } else { 0.6 })
+  (x, y) = plot_pixel(canvas, plot, margin: margin)
+  square = plot_size(canvas, margin: margin) / 24.0
+  shade = if plot[0] <= 'H' { 0.0 } else { 0.6 }
+  sign_at(tab, x - 8.0 * square, y - 8.0 * square, square, shade: shade)
 }
 
 test "the next wing's sign is the cat with one square changed, and ten that vary there" {
@@ -26,8 +29,8 @@ test "the next wing's sign is the cat with one square changed, and ten that vary
   for _ in 0..3 { tab.press("-") }
   wait(3s)
 
-  // The cat is in wing E5, whose own sign has the visitor's pin over it. This is E4.
-  symbols = sign_in_plot(tab, 4, 3)
+  // The cat is in wing E5, whose own sign has the visitor's pin over it.
+  symbols = sign_in_plot(tab, "E4")
   expect symbols.bytes.count(symbol => symbol == '?') == 10
   var changed = 0
   for square, is_black in Postcard.cat.picture().squares {
@@ -39,25 +42,23 @@ test "the next wing's sign is the cat with one square changed, and ten that vary
 
 test "further out, a sign shows just the squares that all its pictures share" {
   set_time_limit(120s)
-  tab = open_museum()
-  tab.set_reduced_motion(true)
+  tab = open_still_museum()
 
   // The visitor's pin is nowhere near plot B3 at these levels.
   for part in [4, 5, 24, 42, 43] {
     tab.type("Zoom", "{part + 1}")
     wait(1s)
-    expect sign_in_plot(tab, 1, 2, margin: if part == 43 { 1.6 } else { 1.22 })
+    expect sign_in_plot(tab, "B3", margin: if part == 43 { museum_margin } else { district_margin })
       == expected_sign(cat().with_spot(part, Spot { column: 1, row: 2 }), varying_squares(part))
   }
 }
 
 test "the district next door has its own signs" {
-  tab = open_museum()
-  tab.set_reduced_motion(true)
+  tab = open_still_museum()
   tab.type("Zoom", "25")
   wait(1s)
   next_door = cat().next_place(25, :right) else panic("the cat is well inside")
-  expect sign_in_plot(tab, 8, 2)
+  expect sign_in_plot(tab, "I3")
     == expected_sign(next_door.with_spot(24, Spot { column: 0, row: 2 }), varying_squares(24))
 }
 
@@ -71,10 +72,7 @@ fn expected_picture(address: Address) -> Text { expected_sign(address, [false; 2
 // meet is in sight, which isn't far enough to bring the visitor along.
 fn check_the_four_rooms_around(here: Address) {
   tab = open_museum("/#{notation.write(here)}")
-  tab.point_at(css("#halls"), 700.0, 200.0)
-  tab.pointer_down()
-  tab.point_at(css("#halls"), 300.0, 400.0)
-  tab.pointer_up()
+  drag(tab, (700.0, 200.0), (300.0, 400.0))
   wait(1s)
 
   // A room is 1,024 pixels by 512, and the lights are low in all but hers.
@@ -105,8 +103,7 @@ test "so are those at the middle of the museum, where four annexes meet" {
 // More rooms come into sight here than get their pictures in one frame.
 test "from further out, rooms on other floors have their own pictures too" {
   set_time_limit(120s)
-  tab = open_museum()
-  tab.set_reduced_motion(true)
+  tab = open_still_museum()
   tab.resize(2600, 1800)
   tab.type("Zoom", "2")
   wait(1s)

@@ -1,7 +1,7 @@
 import test_tabs { BrowserTab, css, wait }
 import ../helpers {
-  canvas_of, caption, frame_pixel, open_museum, open_still_museum, outlined_frames, point_at_frame,
-  press_all,
+  canvas_of, caption, click_at, frame_pixel, open_museum, open_still_museum, outlined_frames,
+  plot_pixel, plot_size, point_at, point_at_frame, press_all,
 }
 import ../rules/address { Address, Spot }
 import ../rules/guide { Exhibit, ranking }
@@ -71,7 +71,7 @@ test "a frame's tag has the guide's number after its name, and a room's has none
 // letter and its digit are. That's `offset` from the middle. They depend on the font, so tags are
 // only compared.
 fn tag_under(tab: BrowserTab, middle: (F64, F64), height: F64, offset: F64 = 8.0) -> List<Int> {
-  tab.point_at(css("#halls"), middle.0, middle.1)
+  point_at(tab, middle)
   wait(1s)
   (left, top) = (middle.0 + offset, middle.1 + height / 2.0 + 7.0)
   reds = List.filled_by(20 * 10, i => {
@@ -83,32 +83,25 @@ fn tag_under(tab: BrowserTab, middle: (F64, F64), height: F64, offset: F64 = 8.0
   reds
 }
 
-fn click(tab: BrowserTab) {
-  tab.pointer_down()
-  tab.pointer_up()
-  wait(1s)
-}
-
 test "each frame has its own tag, which is the same once a click has gone there" with test_tabs {
   tab = open_museum()
   (b3, c3) = (frame_pixel(canvas_of(tab), "B3"), frame_pixel(canvas_of(tab), "C3"))
   other = tag_under(tab, c3, 88.0, offset: -18.0)
   from_afar = tag_under(tab, b3, 88.0, offset: -18.0)
   expect from_afar != other
-  click(tab)
+  click_at(tab, b3)
+  wait(1s)
   expect outlined_frames(tab) == ["B3"]
   expect tag_under(tab, b3, 88.0, offset: -18.0) == from_afar
 }
 
 test "a district's tag is also the same once a click has gone there" with test_tabs {
-  tab = open_museum()
-  tab.set_reduced_motion(true)
+  tab = open_still_museum()
   tab.type("Zoom", "25")
-  canvas = canvas_of(tab)
-  plot = canvas.height / 1.22 / 8.0
-  b3 = (canvas.width / 2.0 - 2.5 * plot, canvas.height / 2.0 + 1.5 * plot)
+  (b3, plot) = (plot_pixel(canvas_of(tab), "B3"), plot_size(canvas_of(tab)))
   from_afar = tag_under(tab, b3, plot)
-  click(tab)
+  click_at(tab, b3)
+  wait(1s)
   expect caption(tab)[0] == "Galaxy B3"
   tab.type("Zoom", "25")
   expect tag_under(tab, b3, plot) == from_afar
@@ -168,10 +161,11 @@ test "a frame in another room has only its name, until she's in that room" with 
 
   // A room is 512 pixels high, so this is Frame A4 of the one below.
   (x, top_row) = frame_pixel(canvas_of(tab), "A4")
-  tab.point_at(css("#halls"), x, top_row + 512.0)
+  point_at(tab, (x, top_row + 512.0))
   wait(1s)
   (left, right) = span_of_tag(tab, x, top_row + 512.0 + 48.0)
-  click(tab)
+  click_at(tab, (x, top_row + 512.0))
+  wait(1s)
   point_at_frame(tab, "A4")
   wait(1s)
   (new_left, new_right) = span_of_tag(tab, x, top_row + 48.0)
@@ -184,7 +178,7 @@ test "a frame's tag is whole at either side of the stage" with test_tabs {
   tab = open_still_museum()
   tab.resize(900, 700)
   press_all(tab, keys)
-  tab.point_at(css("#halls"), x, 310.0)
+  point_at(tab, (x, 310.0))
   wait(1s)
   (left, right) = span_of_tag(tab, x, 352.0)
   expect left > 0.0 and right < canvas_of(tab).width - 1.0 and right - left > 80.0

@@ -1,5 +1,7 @@
 import test_tabs { BrowserTab, css, role }
-import ../helpers { draw_line, open_museum, point_at_square, printed, shown_address }
+import ../helpers {
+  draw_line, open_museum, open_still_museum, point_at_square, printed, shown_address,
+}
 import ../rules/picture { Picture }
 import ../rules/postcards { Postcard }
 
@@ -162,8 +164,7 @@ type Errand = other_tab | flight | leaflet
 // It compares all that the desk shows, so it covers whatever is added there.
 test "the desk is as she left it when she comes back" {
   errand = each(Errand.all)
-  tab = open_museum()
-  tab.set_reduced_motion(true)
+  tab = open_still_museum()
   tab.click("Mirror")
   draw_line(tab, (2, 1), (4, 1))
   tab.click("Invert")

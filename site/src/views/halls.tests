@@ -1,7 +1,8 @@
 import test_tabs { BrowserTab, TestColor, css, wait }
 import ../helpers {
-  at_the_heart, canvas_of, caption, frame_pixel, lines, on_the_way_to_the_heart, open_museum,
-  outlined_frames, picture_on_wall, press_all, to_go,
+  arrived, at_the_heart, canvas_of, caption, click_at, click_frame, drag, frame_pixel, lines,
+  museum_margin, on_the_way_to_the_heart, open_museum, open_still_museum, outlined_frames,
+  picture_on_wall, plot_pixel, plot_size, press_all, to_go, wing_pixel,
 }
 import ../rules/address { Spot }
 import ../rules/hanging { address_of }
@@ -13,69 +14,45 @@ import ../space/stage { Stage }
 
 with test_tabs
 
-fn click_at(tab: BrowserTab, pixel: (F64, F64)) {
-  tab.point_at(css("#halls"), pixel.0, pixel.1)
-  tab.pointer_down()
-  tab.pointer_up()
-  wait(2s)
-}
-
-fn drag(tab: BrowserTab, from_x: F64, to_x: F64) {
-  tab.point_at(css("#halls"), from_x, 300.0)
-  tab.pointer_down()
-  tab.point_at(css("#halls"), to_x, 300.0)
-  tab.pointer_up()
-  wait(1s)
-}
-
 test "a click goes to a frame, and a second click goes up close" {
   tab = open_museum()
-  click_at(tab, frame_pixel(canvas_of(tab), "B2"))
+  click_frame(tab, "B2")
+  wait(2s)
   expect outlined_frames(tab) == ["B2"]
-  click_at(tab, frame_pixel(canvas_of(tab), "B2"))
+  click_frame(tab, "B2")
+  wait(2s)
   expect caption(tab)[0] == "Frame B2"
 }
 
 test "a click on a sign goes into that district, and one outside the museum does nothing" {
-  tab = open_museum()
-  tab.set_reduced_motion(true)
+  tab = open_still_museum()
   tab.type("Zoom", "44")
   canvas = canvas_of(tab)
   click_at(tab, (20.0, canvas.height / 2.0))
+  wait(2s)
   expect caption(tab)[0] == "The whole museum"
-
-  // The canvas is 1.6 times as high as the museum, which has eight annexes to a side.
-  plot = canvas.height / 1.6 / 8.0
-  click_at(tab, (canvas.width / 2.0 - 2.5 * plot, canvas.height / 2.0 + 1.5 * plot))
+  click_at(tab, plot_pixel(canvas, "B3", margin: museum_margin))
+  wait(2s)
   expect caption(tab)[0] == "Annex B3"
 }
 
-// Where a point of a wing is on the canvas while that wing fills the stage. A wing is 1,024 units
-// each way, and they're counted from its top left.
-fn wing_pixel(tab: BrowserTab, x: F64, y: F64) -> (F64, F64) {
-  canvas = canvas_of(tab)
-  unit = canvas.height / 1.22 / 1024.0
-  (canvas.width / 2.0 + unit * (x - 512.0), canvas.height / 2.0 + unit * (y - 512.0))
-}
-
 test "a click on a room goes to the same frame in that room" {
-  tab = open_museum()
-  tab.set_reduced_motion(true)
+  tab = open_still_museum()
   tab.type("Zoom", "3")
 
   // A room is 256 units by 128, so this is near the left of room B, on floor 2.
-  click_at(tab, wing_pixel(tab, 290.0, 850.0))
+  click_at(tab, wing_pixel(canvas_of(tab), 290.0, 850.0))
+  wait(2s)
   expect caption(tab)[0] == "Room B" and tab.address().ends_with("E5B2H4")
 }
 
 test "the pin stands on the visitor's frame" {
-  tab = open_museum()
-  tab.set_reduced_motion(true)
+  tab = open_still_museum()
   tab.type("Zoom", "3")
   wait(1s)
 
   // The cat is 219 units across room C, and 19 down from the ceiling of floor 6.
-  (x, y) = wing_pixel(tab, 512.0 + 219.0, 256.0 + 19.0)
+  (x, y) = wing_pixel(canvas_of(tab), 512.0 + 219.0, 256.0 + 19.0)
   for (across, up) in [(-7.0, 20.0), (7.0, 20.0), (0.0, 27.0), (0.0, 7.0)] {
     expect tab.color_at(css("#halls"), x + across, y - up)
       == TestColor { r: 255, g: 106, b: 85, a: 255 }
@@ -84,7 +61,8 @@ test "the pin stands on the visitor's frame" {
 
 test "dragging strolls to the next room, and the visitor comes along" {
   tab = open_museum()
-  drag(tab, 800.0, 100.0)
+  drag(tab, (800.0, 300.0), (100.0, 300.0))
+  wait(1s)
   expect caption(tab)[0] == "Room D"
   tab.click("My room")
   wait(2s)
@@ -92,10 +70,10 @@ test "dragging strolls to the next room, and the visitor comes along" {
 }
 
 test "dragging the map leaves the visitor in her room" {
-  tab = open_museum()
-  tab.set_reduced_motion(true)
+  tab = open_still_museum()
   tab.type("Zoom", "3")
-  drag(tab, 800.0, 100.0)
+  drag(tab, (800.0, 300.0), (100.0, 300.0))
+  wait(1s)
   expect caption(tab)[0] == "Wing F5"
   tab.click("My room")
   tab.type("Zoom", "3")
@@ -104,16 +82,12 @@ test "dragging the map leaves the visitor in her room" {
 
 test "wheeling in from the whole museum, with the pointer near the pin, finds the same frame" {
   set_time_limit(120s)
-  tab = open_museum()
+  tab = open_still_museum()
   tab.resize(800, 300)
-  tab.set_reduced_motion(true)
   tab.type("Zoom", "44")
 
   // The cat is in annex F6. This brings it near the middle, where a test turns the wheel.
-  tab.point_at(css("#halls"), 200.0, 120.0)
-  tab.pointer_down()
-  tab.point_at(css("#halls"), 170.0, 150.0)
-  tab.pointer_up()
+  drag(tab, (200.0, 120.0), (170.0, 150.0))
   while tab.value("Zoom") != "0" { tab.scroll_by(css("#halls"), 0.0, -1000.0) }
   tab.resize(1280, 800)
   tab.click("My room")
@@ -131,15 +105,16 @@ test "a pinch zooms, and one that's interrupted leaves no finger down" {
   tab.cancel_touch()
   tab.click("My room")
   wait(2s)
-  click_at(tab, frame_pixel(canvas_of(tab), "C1"))
+  click_frame(tab, "C1")
+  wait(2s)
   expect outlined_frames(tab) == ["C1"]
 }
 
 test "zooming in after dragging the map goes to what's in the middle, and not back to the visitor" {
-  tab = open_museum()
-  tab.set_reduced_motion(true)
+  tab = open_still_museum()
   tab.type("Zoom", "3")
-  drag(tab, 800.0, 100.0)
+  drag(tab, (800.0, 300.0), (100.0, 300.0))
+  wait(1s)
   tab.click("Zoom in")
   tab.click("Zoom out")
   expect caption(tab)[0] == "Wing F5"
@@ -148,11 +123,12 @@ test "zooming in after dragging the map goes to what's in the middle, and not ba
 // The cat is at its room's right end, so here the middle of the stage is in another room.
 test "pinching in on the visitor at the side of the stage leaves her where she is" {
   set_time_limit(120s)
-  tab = open_museum()
-  tab.set_reduced_motion(true)
+  tab = open_still_museum()
   tab.type("Zoom", "2")
-  drag(tab, 400.0, 180.0)
-  drag(tab, 700.0, 400.0)
+  drag(tab, (400.0, 300.0), (180.0, 300.0))
+  wait(1s)
+  drag(tab, (700.0, 300.0), (400.0, 300.0))
+  wait(1s)
   tab.finger_down(css("#halls"), 120.0, 330.0, finger: 1)
   tab.finger_down(css("#halls"), 160.0, 330.0, finger: 2)
   for spread in 25..=80 by 5 {
@@ -169,6 +145,7 @@ test "in a very low window, a click goes to the frame that's painted under it" {
   tab.resize(844, 220)
   wait(1s)
   click_at(tab, painted_middle(tab, "H2"))
+  wait(2s)
   expect tab.address().ends_with("H2")
 }
 
@@ -214,6 +191,7 @@ test "a click among the streaks, on the way back to her room, doesn't take her e
   tab.click("My room")
   wait(600ms)
   click_at(tab, (200.0, 200.0))
+  wait(2s)
   expect tab.address() == "/" and caption(tab)[0] == "Room C"
 }
 
@@ -252,9 +230,7 @@ test "however a long move began, a click leaves it on course, and Escape lands i
 
   wait(400ms)
   destination = tab.address()
-  tab.point_at(css("#halls"), 200.0, 200.0)
-  tab.pointer_down()
-  tab.pointer_up()
+  click_at(tab, (200.0, 200.0))
   expect tab.address() == destination and caption(tab)[0] != move.end
   tab.press("escape")
   expect tab.address() == destination and caption(tab)[0] == move.end
@@ -274,11 +250,10 @@ fn is_green(tab: BrowserTab, x: F64, y: F64) -> Bool {
 fn green_plots(tab: BrowserTab) -> List<Text> {
   wait(300ms)
   canvas = canvas_of(tab)
-  side = canvas.height / 1.22 / 8.0
+  half = plot_size(canvas) / 2.0
   List.filled_by(64, i => "{Char(u8(65 + i % 8))}{1 + i / 8}").filter(plot => {
-    x = canvas.width / 2.0 + side * (F64(plot[0] - 'A') - 4.0)
-    y = canvas.height / 2.0 + side * (3.5 - F64(plot[1] - '1'))
-    is_green(tab, x, y) and is_green(tab, x + side, y)
+    (x, y) = plot_pixel(canvas, plot)
+    is_green(tab, x - half, y) and is_green(tab, x + half, y)
   })
 }
 
@@ -298,13 +273,12 @@ test "a click on the mark and 37 quick presses of N end at the heart, where ther
   set_time_limit(120s)
   tab = on_the_way_to_the_heart()
   tab.set_reduced_motion(false)
-  canvas = canvas_of(tab)
-  plot = canvas.height / 1.22 / 8.0
-  click_at(tab, (canvas.width / 2.0 - 1.5 * plot, canvas.height / 2.0 + 1.5 * plot))
+  click_at(tab, plot_pixel(canvas_of(tab), "C3"))
+  wait(2s)
   expect to_go(tab) == "37 lines, 220 presses to go" and marked(tab) == "Reverie F6"
   for _ in 0..37 { tab.press("n") }
   wait(4s)
-  expect tab.is_visible("Here it is. It has always hung here.") and marked(tab) == ""
+  expect tab.is_visible(arrived) and marked(tab) == ""
   expect caption(tab)[0] == "Room A" and picture_on_wall(tab, "A4") == Postcard.heart.picture()
 }
 
@@ -312,11 +286,10 @@ test "a click on the mark and 37 quick presses of N end at the heart, where ther
 test "a click on the mark shows the way for the next line, though that skips a level" {
   tab = at_the_heart()
   press_all(tab, "down - - - right")
-  canvas = canvas_of(tab)
-  plot = canvas.height / 1.22 / 8.0
-  click_at(tab, (canvas.width / 2.0 - 3.5 * plot, canvas.height / 2.0 - 3.5 * plot))
+  click_at(tab, plot_pixel(canvas_of(tab), "A8"))
+  wait(2s)
   expect lines(tab) == ["1 up to Frame A4"] and caption(tab)[0] == "Room A"
-  (x, y) = frame_pixel(canvas, "A4")
+  (x, y) = frame_pixel(canvas_of(tab), "A4")
   expect marked(tab) == "Frame A4" and is_green(tab, x - 44.0, y) and is_green(tab, x + 44.0, y)
 }
 
@@ -326,7 +299,7 @@ test "a room is marked when its wing is showing" {
   expect marked(tab) == ""
   tab.press("-")
   wait(1s)
-  (x, y) = wing_pixel(tab, 256.0, 64.0)
+  (x, y) = wing_pixel(canvas_of(tab), 256.0, 64.0)
   expect marked(tab) == "Room A, Floor 8" and is_green(tab, x, y)
 }
 
@@ -356,7 +329,8 @@ test "a frame through the doorway has an arrow at the right edge, and a click on
   expect tab.color_at(css("#halls"), canvas.width - 8.5, y - 2.5).g < 100
   expect is_green(tab, canvas.width - 13.5, y - 3.5)
   click_at(tab, (canvas.width - 10.0, y))
-  expect tab.is_visible("Here it is. It has always hung here.") and marked(tab) == ""
+  wait(2s)
+  expect tab.is_visible(arrived) and marked(tab) == ""
 }
 
 test "a frame's mark stays while she steps through a doorway" {

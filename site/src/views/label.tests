@@ -65,8 +65,7 @@ test "through a doorway, and then a ceiling, the guide turns to the new room" {
 }
 
 test "the guide owns up to a tie, and the tied picture is also No. 1" {
-  tab = open_museum()
-  tab.set_reduced_motion(true)
+  tab = open_still_museum()
   tab.click("The teacup")
   tab.click("Fly me to it")
   tab.click("This picture")

@@ -1,5 +1,5 @@
 import test_tabs { BrowserTab, css, role, wait }
-import ../helpers { open_museum }
+import ../helpers { open_museum, open_still_museum }
 
 with test_tabs
 
@@ -32,8 +32,7 @@ type Request = new_picture | own_picture | redraw | undo
 
 test "in any small window, what she asks for comes into sight" {
   (width, height) = each((1280, 600), (844, 390), (390, 700), (667, 375))
-  museum = open_museum()
-  museum.set_reduced_motion(true)
+  museum = open_still_museum()
   museum.resize(width, height)
   for request in Request.all {
     museum.click("Front desk")

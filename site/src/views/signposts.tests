@@ -1,6 +1,7 @@
 import test_tabs { BoundingBox, BrowserTab, css, wait }
-import ../helpers { canvas_of, caption, open_museum }
+import ../helpers { canvas_of, caption, open_museum, open_still_museum }
 import ../rules/address { Address, Spot }
+import ../rules/level
 import ../space/camera { Camera }
 import ../space/point { middle_of }
 import ../space/stage { Stage }
@@ -35,8 +36,7 @@ test "the zoom goes from one frame to the whole museum, and no further" {
 }
 
 test "further out, an arrow key goes by whole rooms, and then by whole wings" {
-  tab = open_museum()
-  tab.set_reduced_motion(true)
+  tab = open_still_museum()
   tab.press("-")
   tab.press("up")
   expect caption(tab)[0] == "Floor 7" and tab.address().ends_with("E5C7H4")
