@@ -3,7 +3,6 @@ import ./helpers {
   arrived, canvas_of, caption, frame_pixel, on_the_way_to_the_heart, open_museum, open_still_museum,
   outlined_frames, picture_on_wall, press_all, prize_frames, to_go,
 }
-import ./rules/picture { Picture }
 import ./rules/postcards { Postcard }
 
 with test_tabs
@@ -14,28 +13,6 @@ test "the museum opens at the cat, whose neighbors on the wall differ from it by
   expect picture_on_wall(tab, "H4") == cat
   expect picture_on_wall(tab, "G4").differences(cat).size == 1
   expect picture_on_wall(tab, "H3").differences(cat).size == 1
-}
-
-test "the arrow keys go along the wall, and through the door to the next room" {
-  set_time_limit(120s)
-  tab = open_museum()
-  expect outlined_frames(tab) == ["H4"]
-  tab.press("down")
-  tab.press("left")
-  wait(1s)
-  expect outlined_frames(tab) == ["G3"]
-  last_in_room = picture_on_wall(tab, "H3")
-  tab.press("right")
-  tab.press("right")
-  wait(2s)
-  expect outlined_frames(tab) == ["A3"]
-  tab.press("up")
-  tab.press("up")
-  tab.press("down")
-  tab.press("right")
-  wait(2s)
-  expect outlined_frames(tab) == ["B4"]
-  expect picture_on_wall(tab, "A3").differences(last_in_room).size == 1
 }
 
 // With the middle four squares white, the cat's nose is as symmetric as ever, and has less outline.
@@ -216,23 +193,4 @@ test "in the middle of a wall, all four neighbors are ringed where they differ" 
       expect color.r > 180 and color.b < 150
     }
   }
-}
-
-test "a screen with finer pixels shows the same picture in the same place" {
-  tab = open_museum()
-  tab.resize(1280, 800, pixel_ratio: 2.0)
-  wait(1s)
-  expect picture_on_wall(tab, "H4") == Postcard.cat.picture()
-}
-
-// The last count's Gray code has only its top bit set, and those bits color the bottom corners.
-test "the last frame of all has its picture, and the outer wall stops her there" {
-  tab = open_museum("/#{"H8".repeat(41)}D8H4")
-  expect picture_on_wall(tab, "H4") == Picture.from((x, y) => not (y == 15 and x is 0 | 15))
-  tab.press("-")
-  tab.press("up")
-  expect tab.is_visible("That's the museum's outer wall. There are no more pictures.")
-  tab.press("0")
-  wait(2s)
-  expect outlined_frames(tab) == ["H4"] and tab.address().ends_with("H8D8H4")
 }

@@ -37,6 +37,11 @@ pub fn on_the_way_to_the_heart() -> BrowserTab {
   tab
 }
 
+pub fn land_at_zoom(tab: BrowserTab, zoom: Int) {
+  tab.type("Zoom", "{zoom}")
+  tab.press_in(css("#halls"), "escape")
+}
+
 // The keys have spaces between them.
 pub fn press_all(tab: BrowserTab, keys: Str) {
   for key in keys.words() { tab.press(key) }

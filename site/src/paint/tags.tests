@@ -1,7 +1,7 @@
-import test_tabs { BrowserTab, css, wait }
+import test_tabs { BrowserTab, TestColor, css, wait }
 import ../helpers {
   canvas_of, caption, click_at, frame_pixel, open_museum, open_still_museum, outlined_frames,
-  plot_pixel, plot_size, point_at, point_at_frame, press_all,
+  plot_pixel, plot_size, point_at, point_at_frame, press_all, wing_pixel,
 }
 import ../rules/address { Address, Spot }
 import ../rules/guide { Exhibit, ranking }
@@ -182,4 +182,17 @@ test "a frame's tag is whole at either side of the stage" with test_tabs {
   wait(1s)
   (left, right) = span_of_tag(tab, x, 352.0)
   expect left > 0.0 and right < canvas_of(tab).width - 1.0 and right - left > 80.0
+}
+
+test "the pin stands on the visitor's frame" with test_tabs {
+  tab = open_still_museum()
+  tab.type("Zoom", "3")
+  wait(1s)
+
+  // The cat is 219 units across room C, and 19 down from the ceiling of floor 6.
+  (x, y) = wing_pixel(canvas_of(tab), 512.0 + 219.0, 256.0 + 19.0)
+  for (across, up) in [(-7.0, 20.0), (7.0, 20.0), (0.0, 27.0), (0.0, 7.0)] {
+    expect tab.color_at(css("#halls"), x + across, y - up)
+      == TestColor { r: 255, g: 106, b: 85, a: 255 }
+  }
 }

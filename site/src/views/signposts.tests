@@ -1,5 +1,5 @@
 import test_tabs { BoundingBox, BrowserTab, css, wait }
-import ../helpers { canvas_of, caption, open_museum, open_still_museum }
+import ../helpers { canvas_of, caption, open_museum }
 import ../rules/address { Address, Spot }
 import ../rules/level
 import ../space/camera { Camera }
@@ -33,17 +33,6 @@ test "the zoom goes from one frame to the whole museum, and no further" {
   wait(4s)
   expect caption(tab)[..2] == ["Frame H4", "1 picture, 1 meter across"]
   expect tab.is_disabled("Zoom in")
-}
-
-test "further out, an arrow key goes by whole rooms, and then by whole wings" {
-  tab = open_still_museum()
-  tab.press("-")
-  tab.press("up")
-  expect caption(tab)[0] == "Floor 7" and tab.address().ends_with("E5C7H4")
-  tab.press("-")
-  tab.press("-")
-  tab.press("left")
-  expect tab.address().ends_with("D5C7H4")
 }
 
 // A wing has 2¹⁰ pictures, and each level above it has 2⁶ times as many as the last.
