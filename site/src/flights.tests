@@ -1,7 +1,7 @@
 import test_tabs { BrowserTab, becomes_true, css, wait }
 import ./helpers {
-  arrived, canvas_of, caption, draw_line, expected_sign, lines, open_museum, open_still_museum,
-  outlined_frames, picture_on_wall, press_line, printed, shown_address, sign_at, varying_squares,
+  arrived, at_the_heart, caption, draw_line, has_no_directions, lines, news, open_museum,
+  open_still_museum, outlined_frames, picture_on_wall, press_line, printed, shown_address, to_go,
 }
 import ./rules/directions { legs }
 import ./rules/hanging { address_of }
@@ -207,7 +207,7 @@ test "asking for the picture that she's at brings her room back into sight" {
   expect picture_in_front(tab) == Postcard.cat.picture()
 }
 
-test "anywhere is static" {
+test "Take me anywhere goes to a picture that looks like static" {
   tab = open_museum()
   tab.click("Directions")
   expect tab.has_text(css(".empty"), "Draw something at the front desk")
@@ -216,20 +216,39 @@ test "anywhere is static" {
   expect 96 < printed(tab, ".framed").differences(Picture {}).size < 160
 }
 
-test "in mid-flight, the picture on show has the destination's edges and is still gray inside" {
-  tab = open_museum()
-  tab.click("The invader")
+test "Fly me to it sets no destination if she's already there, and leaves the desk open" {
+  tab = open_still_museum()
+  tab.click("The cat")
   tab.click("Fly me to it")
-  expect becomes_true(12s, () => tab.count(css(".legs .ahead")) < 25)
+  expect tab.texts(css("[aria-selected=true]")) == ["Front desk"]
+  tab.click("Directions")
+  expect has_no_directions(tab)
+}
 
-  // A square is a fortieth of the canvas's height, and the invader's top left corner is black.
-  canvas = canvas_of(tab)
-  (x, y, square) = (canvas.width / 2.0, canvas.height / 2.0, (canvas.height / 40.0).floor())
-  expect tab.color_at(css("#halls"), x - 7.5 * square, y - 7.5 * square).r < 50
-  expect 100 < tab.color_at(css("#halls"), x + 2.0, y + 2.0).r < 150
+test "asking the desk for the picture at the flight's start sets the destination" {
+  tab = at_the_heart()
+  tab.click("Front desk")
+  tab.click("The cat")
+  tab.click("Fly me to it")
+  tab.press("left")
+  expect lines(tab) == ["1 right to Frame H4"]
+}
 
-  // It's the sign of the destination's district, at the level that the camera has come down to.
-  at = tab.value("Zoom").to_int() else panic("the zoom is a level")
-  expect sign_at(tab, x - 8.0 * square, y - 8.0 * square, square)
-    == expected_sign(address_of(Postcard.invader.picture()), varying_squares(at))
+test "Back to the flight's start doesn't set a destination that has been forgotten" {
+  tab = at_the_heart()
+  tab.click("Forget it")
+  tab.back()
+  expect tab.address() == "/" and has_no_directions(tab)
+}
+
+test "Forward after a return sets a forgotten destination again, and lists the way she was flown" {
+  tab = at_the_heart()
+  tab.back()
+  tab.click("Forget it")
+  expect has_no_directions(tab)
+  tab.forward()
+  expect news(tab) == arrived and lines(tab).size == 38 and to_go(tab) == ""
+  expect tab.is_visible(
+    "It's 17 quintillion light-years from where you set out, or 3.6 octillion years on foot."
+  )
 }

@@ -57,6 +57,13 @@ pub fn press_line(tab: BrowserTab, line: Str) {
 
 pub fn lines(tab: BrowserTab) -> List<Text> { tab.texts(css(".legs li")) }
 
+pub fn has_no_directions(tab: BrowserTab) -> Bool {
+  lines(tab).is_empty() and tab.is_visible(css(".empty"))
+}
+
+// What the directions say of how she stands.
+pub fn news(tab: BrowserTab) -> Text { tab.texts(css(".news")).join("") }
+
 // It's empty if no count is shown.
 pub fn to_go(tab: BrowserTab) -> Text { tab.texts(css(".count")).join("") }
 

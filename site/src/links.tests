@@ -1,6 +1,6 @@
-import test_tabs { css, wait }
+import test_tabs { wait }
 import ./helpers { open_museum, open_still_museum, picture_on_wall, printed, shown_address }
-import ./rules/picture { Picture, square_count }
+import ./rules/picture { Picture }
 import ./rules/postcards { Postcard }
 
 with test_tabs
@@ -46,31 +46,6 @@ test "a broken link opens at the entrance, and says why" {
   expect tab.is_visible("That link isn't the address of a picture.")
   tab.click("This picture")
   expect printed(tab, ".framed") == Postcard.cat.picture()
-}
-
-test "a typed address is refused until it's whole, and the first one is all black" {
-  tab = open_museum()
-  tab.type("Address", "a1 ".repeat(42))
-  tab.click("Go")
-  expect tab.has_text(css("form p"), "No picture has that address.")
-  tab.type("Address", "a1 ".repeat(43))
-  expect tab.count(css("form p")) == 0
-  tab.click("Go")
-  tab.click("This picture")
-  expect printed(tab, ".framed") == Picture { squares: [true; square_count] }
-  expect tab.texts(css(".outer-wall")) == ["Outer wall", "Outer wall"]
-  tab.press("escape")
-  tab.press_in(css("#halls"), "left")
-  expect tab.is_visible("That's the museum's outer wall. There are no more pictures.")
-}
-
-test "a picture can be taken to the desk, where it outlasts a reload" {
-  tab = open_museum()
-  tab.click("This picture")
-  tab.click("Redraw it")
-  expect tab.is_focused(css("#pad"))
-  tab.reload()
-  expect printed(tab, "#pad") == Postcard.cat.picture()
 }
 
 test "the address keeps up with a key that's held down, and that isn't taken for a link" {

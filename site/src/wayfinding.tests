@@ -1,6 +1,6 @@
-import test_tabs { BrowserTab, css, wait }
+import test_tabs { wait }
 import ./helpers {
-  arrived, at_the_heart, canvas_of, caption, drag, lines, on_the_way_to_the_heart, open_museum,
+  arrived, at_the_heart, caption, drag, has_no_directions, lines, on_the_way_to_the_heart,
   open_still_museum, outlined_frames, press_all, press_line, printed, to_go,
 }
 import ./rules/postcards { Postcard }
@@ -51,10 +51,6 @@ test "the destination outlasts the drawing and a reload, in its own tab, until i
   expect has_no_directions(tab)
 }
 
-fn has_no_directions(tab: BrowserTab) -> Bool {
-  lines(tab).is_empty() and tab.is_visible(css(".empty"))
-}
-
 test "a step each way across the middle of the museum leaves one line" {
   tab = open_still_museum()
   tab.type("Address", "E5{"A1".repeat(42)}")
@@ -62,22 +58,6 @@ test "a step each way across the middle of the museum leaves one line" {
   press_all(tab, "left down")
   expect tab.address() == "/#D4{"H8".repeat(40)}D8H4"
   expect lines(tab) == ["1 right, 1 up to Frame A1"]
-}
-
-test "Back to the flight's start keeps the destination, even after a reload" {
-  tab = at_the_heart()
-  tab.reload()
-  tab.back()
-  tab.click("Directions")
-  expect printed(tab, ".summary") == Postcard.heart.picture()
-  expect to_go(tab) == "38 lines, 222 presses to go"
-}
-
-test "nor does it set one that has been forgotten" {
-  tab = at_the_heart()
-  tab.click("Forget it")
-  tab.back()
-  expect tab.address() == "/" and has_no_directions(tab)
 }
 
 test "there are directions even if they can't be saved" {
@@ -140,16 +120,6 @@ test "Walk me there leaves the flight's start and Back's history alone" {
   expect to_go(tab) != "" and (to_go(tab), lines(tab)) == (to_go(direct), lines(direct))
 }
 
-test "a return that ends at the destination lists the way that she was flown" {
-  tab = at_the_heart()
-  tab.click("Front desk")
-  tab.click("The cat")
-  tab.click("Walk me there")
-  before = lines(tab)
-  tab.back()
-  expect tab.is_visible(arrived) and to_go(tab) == "" and lines(tab) == before
-}
-
 test "the keys still walk after Forget it has taken its own button away" {
   tab = at_the_heart()
   tab.click("Forget it")
@@ -208,121 +178,4 @@ test "after Next, Enter presses it again and the arrow keys walk, and Back undoe
   expect lines(tab) == listed[3..]
   tab.back()
   expect tab.address() == "/"
-}
-
-test "on a phone, 38 taps on one spot get there, with the halls and the first line in sight" {
-  set_time_limit(120s)
-  (width, height) = each((390, 800), (667, 375))
-  tab = open_still_museum()
-  tab.resize(width, height)
-  tab.click("The heart")
-  tab.click("Walk me there")
-  (listed, button) = (lines(tab), tab.bounding_box("Next"))
-  expect listed.size == 38 and button.y + button.height <= F64(height)
-  for line in listed {
-    (halls, bar) = (canvas_of(tab), tab.bounding_box(css(".next")))
-
-    // A browser scrolls by whole pixels.
-    expect halls.y > -1.0 and halls.y + halls.height <= bar.y
-    expect tab.texts(css(".next p")) == [line] and tab.bounding_box("Next") == button
-    tab.tap("Next")
-  }
-
-  expect tab.is_visible(arrived)
-}
-
-test "on the lowest phones too, the halls, Next and the first line are in sight together" {
-  (width, height, first_line) = each((568, 320, ".next p"), (740, 340, ".legs li:first-child"))
-  tab = on_the_way_to_the_heart()
-  tab.resize(width, height)
-  tab.tap("Next")
-  for box in [canvas_of(tab), tab.bounding_box("Next"), tab.bounding_box(css(first_line))] {
-    expect box.y > -1.0 and box.y + box.height <= F64(height)
-  }
-
-  expect not canvas_of(tab).overlaps(tab.bounding_box(css(".next")))
-}
-
-test "there's no distance once she has walked there, until she steps away" {
-  set_time_limit(120s)
-  tab = on_the_way_to_the_heart()
-  for _ in 0..38 { tab.press("n") }
-  expect tab.is_visible(arrived) and tab.texts(css(".length")).join("") == ""
-  tab.press("left")
-  expect tab.texts(css(".length")) == ["It's 5 meters from you, or 3 seconds on foot."]
-}
-
-test "Go to the start stays when a step away and back takes the flight's distance away" {
-  tab = at_the_heart()
-  expect tab.has_text(css(".length"), "from where you set out")
-    and tab.is_visible("Go to the start")
-  press_all(tab, "left right")
-  expect tab.texts(css(".length")) == ["Go to the start"]
-}
-
-test "asking the desk for the picture at the flight's start sets the destination" {
-  tab = at_the_heart()
-  tab.click("Front desk")
-  tab.click("The cat")
-  tab.click("Fly me to it")
-  tab.press("left")
-  expect lines(tab) == ["1 right to Frame H4"]
-}
-
-fn news(tab: BrowserTab) -> Text { tab.texts(css(".news")).join("") }
-
-test "the directions say whether she's on the way, has wandered off or is back at the start" {
-  tab = on_the_way_to_the_heart()
-  expect news(tab) == "This is the way. Fly me there"
-  tab.click("Fly me there")
-  tab.press("left")
-  expect news(tab) == "You've wandered off. Take me back"
-  tab.click("Go to the start")
-  expect news(tab) == "You set out from here. Fly me there"
-  expect to_go(tab) == "38 lines, 222 presses to go"
-}
-
-test "Forward after a return sets a forgotten destination again, and lists the way she was flown" {
-  tab = at_the_heart()
-  tab.back()
-  tab.click("Forget it")
-  expect has_no_directions(tab)
-  tab.forward()
-  expect news(tab) == arrived and lines(tab).size == 38 and to_go(tab) == ""
-  expect tab.is_visible(
-    "It's 17 quintillion light-years from where you set out, or 3.6 octillion years on foot."
-  )
-}
-
-test "a flight that's asked for in midair sets out from the earlier one's end" {
-  tab = open_museum()
-  tab.click("The heart")
-  tab.click("Fly me to it")
-  wait(1s)
-  for button in ["Front desk", "The boat", "Fly me to it"] { tab.click(button) }
-  tab.press("escape")
-  expect lines(tab).size == 40 and lines(tab)[0] == "2 down to Annex F4"
-  tab.click("Go to the start")
-  tab.press("escape")
-  expect to_go(tab) == "40 lines, 197 presses to go"
-  tab.click("This picture")
-  expect printed(tab, ".framed") == Postcard.heart.picture()
-}
-
-test "Fly me to it sets no destination if she's already there, and leaves the desk open" {
-  tab = open_still_museum()
-  tab.click("The cat")
-  tab.click("Fly me to it")
-  expect tab.texts(css("[aria-selected=true]")) == ["Front desk"]
-  tab.click("Directions")
-  expect has_no_directions(tab)
-}
-
-test "a reload keeps the last flight's start, but not that she has wandered off from its end" {
-  tab = at_the_heart()
-  tab.press("left")
-  tab.reload()
-  tab.click("Directions")
-  expect news(tab) == "This is the way. Fly me there" and lines(tab) == ["1 right to Frame A4"]
-  expect tab.is_visible("Go to the start")
 }

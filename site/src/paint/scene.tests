@@ -93,7 +93,7 @@ test "the frames through a doorway and a ceiling are the very next ones" {
   check_the_four_rooms_around(cat())
 }
 
-test "so are those at the middle of the museum, where four annexes meet" {
+test "where four annexes meet, the frames through a doorway and a ceiling are the very next ones" {
   set_time_limit(120s)
   var count = Count { bits: [true; bit_count] }
   count.bits[bit_count - 1] = false

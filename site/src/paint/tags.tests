@@ -95,7 +95,7 @@ test "each frame has its own tag, which is the same once a click has gone there"
   expect tag_under(tab, b3, 88.0, offset: -18.0) == from_afar
 }
 
-test "a district's tag is also the same once a click has gone there" with test_tabs {
+test "a district's tag is the same once a click has gone there" with test_tabs {
   tab = open_still_museum()
   tab.type("Zoom", "25")
   (b3, plot) = (plot_pixel(canvas_of(tab), "B3"), plot_size(canvas_of(tab)))

@@ -143,7 +143,7 @@ test "the directions are the best of all the lists that could be given" (
 }
 
 // Short cuts and ties are common here.
-test "so they are around the corner where four cities meet" (from: (i8, i8), to: (i8, i8)) {
+test "the directions are the best where four cities meet" (from: (i8, i8), to: (i8, i8)) {
   check_against_trial(
     (2048 + Int(from.0) / 2, 2048 + Int(from.1) / 4),
     (2048 + Int(to.0) / 8, 2048 + Int(to.1) / 16),

@@ -31,7 +31,7 @@ test "a step changes one square" (from: Address, heading: Heading) {
   expect picture_at(from).differences(picture_at(to)).size == 1
 }
 
-test "so does the step across the very middle, where every bit of the count changes" {
+test "a step across the very middle changes one square, though every bit of the count changes" {
   var count = Count { bits: [true; bit_count] }
   count.bits[bit_count - 1] = false
   from = Address { across: count }

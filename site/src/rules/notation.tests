@@ -39,7 +39,7 @@ test "an address can be pasted in any reasonable form" (address: Address) {
   expect read_loosely("https://example.com/museum/#{write(address)}") == some(address)
 }
 
-test "so can a link whose spaces the address bar has escaped" {
+test "a link can be pasted with its spaces escaped, as the address bar has them" {
   link = "https://example.com/#{write_spaced(sample()).replace(" ", "%20")}"
   expect read_loosely(link) == some(sample())
 }

@@ -55,6 +55,6 @@ test "every glide is smooth" (from: Address, from_level: Level, to: Address, to_
   expect is_smooth(film(from, from_level, to, to_level))
 }
 
-test "so is zooming straight in or out" (address: Address, from_level: Level, to_level: Level) {
+test "a glide straight in or out is smooth" (address: Address, from_level: Level, to_level: Level) {
   expect is_smooth(film(address, from_level, address, to_level))
 }

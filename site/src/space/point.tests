@@ -61,7 +61,7 @@ test "the next place is drawn right beside this one" (address: Address) {
   }
 }
 
-test "that holds in the corners too, and where every bit carries" {
+test "in the corners, and where every bit carries, the next place is drawn right beside this one" {
   last = Count { bits: [true; bit_count] }
   var before_the_middle = last
   before_the_middle.bits[bit_count - 1] = false

@@ -2,7 +2,7 @@ import test_tabs { BrowserTab, css, role }
 import ../helpers {
   draw_line, open_museum, open_still_museum, point_at_square, printed, shown_address,
 }
-import ../rules/picture { Picture }
+import ../rules/picture { Picture, square_count }
 import ../rules/postcards { Postcard }
 
 with test_tabs
@@ -220,4 +220,27 @@ test "wherever she goes in mid-stroke, it ends with the button, and is one step 
   expect black_squares(tab) == [0, 1, 2]
   tab.click("Undo")
   expect black_squares(tab) == [] and tab.is_disabled("Undo")
+}
+
+test "the whole pad is in sight on a phone that's on its side" {
+  tab = open_museum()
+  tab.resize(844, 390)
+  pad = tab.bounding_box(css("#pad"))
+  expect pad.y + pad.height <= 390.0
+}
+
+test "a typed address is refused until it's whole, and the first one is all black" {
+  tab = open_museum()
+  tab.type("Address", "a1 ".repeat(42))
+  tab.click("Go")
+  expect tab.has_text(css("form p"), "No picture has that address.")
+  tab.type("Address", "a1 ".repeat(43))
+  expect tab.count(css("form p")) == 0
+  tab.click("Go")
+  tab.click("This picture")
+  expect printed(tab, ".framed") == Picture { squares: [true; square_count] }
+  expect tab.texts(css(".outer-wall")) == ["Outer wall", "Outer wall"]
+  tab.press("escape")
+  tab.press_in(css("#halls"), "left")
+  expect tab.is_visible("That's the museum's outer wall. There are no more pictures.")
 }

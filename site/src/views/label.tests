@@ -156,3 +156,12 @@ test "on a phone, each number is in sight, and covers no picture or other number
   expect not tab.overflows_horizontally(css("html"))
     and not tab.overflows_horizontally(css(".page"))
 }
+
+test "a picture can be taken to the desk, where it outlasts a reload" {
+  tab = open_museum()
+  tab.click("This picture")
+  tab.click("Redraw it")
+  expect tab.is_focused(css("#pad"))
+  tab.reload()
+  expect printed(tab, "#pad") == Postcard.cat.picture()
+}

@@ -3,7 +3,7 @@ import ../flights
 import ../last_flight
 import ../rules/address { Address }
 import ../rules/amounts
-import ../rules/directions { Leg, legs, presses }
+import ../rules/directions { Leg, presses }
 import ../rules/hanging { picture_at }
 import ../space/point { meters_between }
 import ../visit
