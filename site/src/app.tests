@@ -1,5 +1,7 @@
 import test_tabs { css }
-import ./helpers { open_museum, picture_on_wall }
+import ./helpers {
+  arrived, caption, lines, news, open_museum, open_still_museum, picture_on_wall, press_all, to_go,
+}
 import ./rules/postcards { Postcard }
 
 with test_tabs
@@ -10,6 +12,20 @@ test "the museum opens at the cat, whose neighbors on the wall differ from it by
   expect picture_on_wall(tab, "H4") == cat
   expect picture_on_wall(tab, "G4").differences(cat).size == 1
   expect picture_on_wall(tab, "H3").differences(cat).size == 1
+}
+
+test "the example in README.md goes as it says" {
+  tab = open_still_museum()
+  expect caption(tab)[0] == "Room C"
+  tab.click("The heart")
+  tab.click("Walk me there")
+  expect news(tab) == "This is the way. Fly me there"
+  expect to_go(tab) == "38 lines, 222 presses to go"
+  expect lines(tab)[0] == "1 left, 1 down to Aeon C3"
+  press_all(tab, "left down")
+  expect to_go(tab) == "37 lines, 220 presses to go"
+  tab.click("Fly me there")
+  expect news(tab) == arrived
 }
 
 test "each tab fits a phone" {
